@@ -1,3 +1,3 @@
-import ./plan
+import ./trail
 
 fn main() {}

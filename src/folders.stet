@@ -1,0 +1,78 @@
+// Looks at folders through open descriptors, one name at a time. Nothing here follows a link or
+// makes a change. Calls fail with an FsError.
+import system { Disk, FsError, OpenFile }
+import unix { FileInfo, Metadata }
+import ./plan { FileKey }
+
+// An open folder. `details` are from when it was opened. `mount` is none before Linux 5.8.
+pub type Folder { pub readonly handle: OpenFile, pub readonly details: Metadata, mount: Int? }
+
+pub fn Folder.of(take handle: OpenFile) -> Folder {
+  mount = match FileInfo.id_of(handle) {
+    :ok(identity) => some(identity.mount)
+    :unsupported => none
+    :failed(reason) => fail reason
+  }
+
+  details = details_of(handle)
+  Folder { handle, details, mount }
+}
+
+pub fn Folder.key(self) -> FileKey { key_of(@details) }
+
+// Opens a folder in this one. Fails with :changed if the name is gone or is no longer a folder, and
+// with :cross_device if something is mounted there.
+pub fn Folder.open(self, name: [u8]) -> Folder {
+  // The slash asks for a folder, so a pipe or a device that has taken the name is never opened.
+  folder = match Disk.open(@handle.below(concat([name, "/"])), :read, :private) {
+    :ok(handle) => Folder.of(handle)
+    :failed(:missing | :not_folder) => fail FsError.changed
+    :failed(:denied) if @examine(name)?.kind != :folder => fail FsError.changed  // It's a link.
+    :failed(reason) => fail reason
+  }
+
+  // A bind mount can have its parent's device, and a subvolume has its parent's mount.
+  if folder.mount != @mount or folder.details.device != @details.device {
+    fail FsError.cross_device
+  }
+
+  folder
+}
+
+// Describes what has this name, or returns none if nothing does.
+pub fn Folder.examine(self, name: [u8]) -> Metadata? {
+  match FileInfo.stat(@handle.entry(name), false) {
+    :ok(details) => details
+    :failed(:missing) => none
+    :failed(reason) => fail reason
+  }
+}
+
+// Whether `name` still leads to this very file or folder.
+pub fn Folder.has(self, name: [u8], key: FileKey) -> Bool {
+  @examine(name) is some(details) and key_of(details) == key
+}
+
+// Reads every name before the caller acts on any, so that a process which keeps adding names can't
+// keep the caller here.
+pub fn Folder.names(self) -> List<List<u8>> {
+  var names = List<List<u8>>()
+  loop {
+    match FileInfo.read_names(@handle, names.is_empty()) {
+      :ok([]) | :failed(:missing) => return names  // A folder that has been removed is :missing.
+      :ok(entries) => for entry in entries { names.push(entry.name) }
+      :failed(reason) => fail reason
+    }
+  }
+}
+
+pub fn details_of(handle: OpenFile) -> Metadata {
+  match FileInfo.stat_of(handle) {
+    :ok(details) => details
+    :failed(reason) => fail reason
+  }
+}
+
+pub fn key_of(details: Metadata) -> FileKey {
+  FileKey { device: details.device, inode: details.inode }
+}

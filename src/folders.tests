@@ -1,0 +1,27 @@
+import file_details
+import io
+import system { FakeDisk, Fs }
+import unix { FileControl }
+import ./fixtures { open_folder }
+
+with Fs, Disk, FileInfo, FileControl = FakeDisk.new()
+
+test "only a real folder on the same disk is opened" {
+  for name in ["plain", "mounted"] { io.make_folders("root/{name}") }
+  Fs.mount("root/mounted")
+  io.save("root/file", "")
+  file_details.make_symlink("plain", "root/link")
+  file_details.make_pipe("root/pipe", 0o600)
+
+  root = open_folder("root")
+  expect root.has("plain", root.open("plain").key())
+  expect not root.has("link", root.open("plain").key())
+  expect root.open("mounted") fails :cross_device
+  for name in ["file", "link", "pipe", "gone"] { expect root.open(name) fails :changed }
+}
+
+test "a folder that can't be read isn't taken for one that has changed" {
+  io.make_folders("root/shut")
+  file_details.chmod("root/shut", 0)
+  expect open_folder("root").open("shut") fails :denied
+}

@@ -1,0 +1,57 @@
+import file_details
+import io
+import system { Disk, FakeDisk, Fs }
+import unix { FileControl, FileInfo }
+import ./fixtures { make_chain, open_folder }
+
+with Fs, Disk, FileInfo, FileControl = FakeDisk.new()
+
+// Returns a trail at the bottom of a chain that has a folder named "side" at each level.
+fn trail_at_depth(depth: Int) -> Trail {
+  make_chain("root", depth, folder => folder.make_folders("side", durable: false))
+  var trail = Trail.new(open_folder("root"))
+  for _ in 0..depth { trail.enter("d") }
+  trail
+}
+
+test "coming back up a deep tree takes few descriptors and few opens" {
+  depth = 300
+  var trail = trail_at_depth(depth)
+  opens_before = Disk.open.calls.size
+  for _ in 0..depth {
+    trail.enter("side")
+    expect Fs.open_count() <= 32
+    trail.leave()
+    trail.leave()
+  }
+
+  expect Disk.open.calls.size - opens_before < 4 * depth
+}
+
+test "the trail closes folders when the system runs out of descriptors" {
+  var trail = trail_at_depth(10)
+  for _ in 0..3 { Disk.open.answer_next(:failed(:too_many)) }
+  trail.enter("side")
+  expect Fs.open_count() == 9
+}
+
+test "it gives up when there's nothing left to close" {
+  var trail = trail_at_depth(1)
+  Disk.open.answer_next(:failed(:too_many))
+  expect trail.enter("side") fails :too_many
+}
+
+test "a closed folder isn't reopened through a link, or if another has its name" {
+  var trail = trail_at_depth(100)
+  for _ in 0..99 { trail.leave() }
+  expect trail.open.size == 1
+
+  io.rename("root/d", "outside")
+  if each(true, false) {
+    file_details.make_symlink("../outside", "root/d")
+  } else {
+    io.make_folders("root/d/side")
+  }
+
+  expect trail.enter("side") fails :changed
+}
