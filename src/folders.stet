@@ -76,3 +76,9 @@ pub fn details_of(handle: OpenFile) -> Metadata {
 pub fn key_of(details: Metadata) -> FileKey {
   FileKey { device: details.device, inode: details.inode }
 }
+
+// The space that's allocated to it, which for a sparse file is less than its size.
+pub fn space_of(details: Metadata) -> Size { details.blocks * 512 }
+
+// A folder's link count is about its subfolders, and not its names.
+pub fn has_other_names(details: Metadata) -> Bool { details.kind != :folder and details.links > 1 }

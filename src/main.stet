@@ -1,3 +1,3 @@
-import ./trail
+import ./measure
 
 fn main() {}

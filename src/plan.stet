@@ -11,7 +11,13 @@ pub data SharedName { file: FileKey, name_count: Int, bytes: Size }
 pub data Usage { own_bytes: Size = 0, shared: List<SharedName> = [] }
 
 // A job's tree, as it was measured.
-pub data Tree { name: List<u8>, top: FileKey, last_used: FileTime, usage: Usage }
+pub data Tree {
+  name: List<u8>,
+  top: FileKey,
+  last_used: FileTime,
+  usage: Usage,
+  is_partly_measured: Bool = false,  // It may hold more than `usage` says.
+}
 
 // Ties go by name, so that a dry run and a real run agree.
 pub fn stalest_first(trees: [Tree]) -> List<Tree> {

@@ -1,0 +1,72 @@
+// Walks a job's tree, to find how much space it holds and when it was last used.
+import system { FileTime, FsError }
+import unix { Metadata }
+import ./folders { Folder }
+import ./plan { SharedName, Tree, Usage }
+import ./trail { Trail }
+
+type Names = List<List<u8>>
+
+// Fails with :cross_device if something is mounted in the tree.
+pub fn tree(name: [u8], take top: Folder) -> Tree {
+  var found = Tree { name, top: top.key(), last_used: last_written(top.details), usage: Usage {} }
+  count(edit found, top.details)
+
+  // For each folder from the top to the current one, the subfolders that are still to be entered.
+  var waiting: List<Names> = [count_entries(edit found, top)]
+  var trail = Trail.new(top)
+  while not waiting.is_empty() {
+    subfolder = waiting[waiting.size - 1].pop() else {
+      _ = waiting.pop()
+      if not waiting.is_empty() { trail.leave() }
+      continue
+    }
+
+    trail.enter(subfolder) catch reason {
+      go_on_without(edit found, reason)
+      continue
+    }
+
+    waiting.push(count_entries(edit found, trail.deepest_open()))
+  }
+
+  found
+}
+
+// Counts what's directly in a folder, and returns the names of its subfolders.
+fn count_entries(edit found: Tree, folder: Folder) -> Names {
+  var subfolders: Names = []
+  {
+    for name in folder.names() {
+      details = folder.examine(name) else continue
+      count(edit found, details)
+      if details.kind is :folder { subfolders.push(name) }
+    }
+  } catch reason {
+    go_on_without(edit found, reason)
+  }
+
+  subfolders
+}
+
+fn count(edit found: Tree, details: Metadata) {
+  found.last_used = max(found.last_used, last_written(details))
+  bytes = folders.space_of(details)
+  if folders.has_other_names(details) {
+    file = folders.key_of(details)
+    found.usage.shared.push(SharedName { file, name_count: details.links, bytes })
+  } else {
+    found.usage.own_bytes += bytes
+  }
+}
+
+// Measuring changes no permissions, so it has to leave out a folder that can't be read, as it does
+// one that has moved. Any other failure is passed on.
+fn go_on_without(edit found: Tree, reason: FsError) {
+  if reason is not :denied | :changed { fail reason }
+  found.is_partly_measured = true
+}
+
+// A program can set any modification time, but not the time of the last change. So a file that's
+// dated next century doesn't keep its tree fresh until then.
+fn last_written(details: Metadata) -> FileTime { min(details.modified, details.changed) }

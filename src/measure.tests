@@ -1,0 +1,72 @@
+import file_details
+import io
+import system { Disk, FakeDisk, Fs }
+import unix { FileControl, FileInfo }
+import ./fixtures { make_chain, make_file, open_folder, set_modified }
+
+with Fs, Disk, FileInfo, FileControl = FakeDisk.new()
+
+fn measure_job() -> Tree { tree("job", open_folder("job")) }
+
+fn space_at(path: Path) -> Int {
+  details = file_details.metadata(path, false) else panic("it's missing")
+  details.blocks * 512
+}
+
+test "every level of a deep tree is counted, whichever way the walk turns first" {
+  make_chain("job", 100, folder => {
+    for side in ["a", "z"] {
+      folder.make_folders(side, durable: false)
+      folder.save("{side}/file", List.filled(4096, u8(1)), durable: false)
+    }
+  })
+
+  found = measure_job()
+  expect found.usage.own_bytes == 200 * 4096 + 301 * space_at("job")
+  expect not found.is_partly_measured
+}
+
+test "a link's target isn't counted, and a hard link is kept apart" {
+  io.make_folders("job")
+  io.make_folders("outside")
+  make_file("outside/big", 65536)
+  file_details.make_symlink("../outside", "job/link")
+  file_details.make_hard_link("outside/big", "job/hard")
+
+  usage = measure_job().usage
+  expect usage.own_bytes == space_at("job") + space_at("job/link")
+  expect usage.shared is [SharedName { name_count: 2, bytes: 65536, .. }]
+}
+
+test "a tree is as fresh as the newest thing in it, whose date is no later than its last change" {
+  now = Clock.now()
+  io.make_folders("job/a")
+  make_file("job/a/file", 1)
+  set_modified("job/a/file", now - 2h)
+  set_modified("job/a", now - 9h)
+  set_modified("job", now - 5h)
+  expect measure_job().last_used == FileTime.of(now - 2h)
+
+  set_modified("job/a/file", now + 9000h)
+  expect measure_job().last_used == file_details.metadata("job/a/file", false)?.changed
+}
+
+test "a folder that can't be read is left as it is, and the tree is partly measured" {
+  io.make_folders("job/shut")
+  make_file("job/shut/file", 65536)
+  file_details.chmod("job/shut", each(0o000, 0o400, 0o300))
+  changes = Fs.changes_tried
+
+  found = measure_job()
+  expect found.is_partly_measured and found.usage.own_bytes < 65536
+  expect Fs.changes_tried == changes
+}
+
+test "a mount or a failing disk stops the measurement" {
+  io.make_folders("job/a/proc")
+  FileInfo.read_names.answer_next(:failed(:other))
+  expect measure_job() fails :other
+
+  Fs.mount("job/a/proc")
+  expect measure_job() fails :cross_device
+}
