@@ -1,3 +1,4 @@
+import ./locks
 import ./measure
 
 fn main() {}

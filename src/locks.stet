@@ -1,0 +1,56 @@
+// Takes a job's lock. Jobs may use flock or fcntl, which Linux keeps apart, so this takes both.
+import system { Disk, FsError, OpenFile }
+import unix { FileControl }
+import ./folders { Folder }
+
+// The longest range that can be locked, which stands for the whole file.
+const whole_file = 1 << 61
+
+// A lock that's :taken lasts until its file is dropped.
+pub type Attempt = taken(OpenFile) | held_elsewhere | no_lock_file
+
+// Tries the lock without waiting. It fails if it can't tell whether a job holds it, and with
+// :not_file if the name is a link, a folder or anything else but a regular file.
+pub fn try_lock(top: Folder, name: [u8]) -> Attempt {
+  details = top.examine(name) else return :no_lock_file
+  if details.kind is not :file { fail FsError.not_file }
+
+  // Only an exclusive fcntl lock keeps every job out, and it needs a file that's open to write.
+  (file, mode) = match Disk.open(top.handle.entry(name), :write, :private) {
+    :ok(writable) => (writable, system.Lock.exclusive)
+    :failed(_) => match Disk.open(top.handle.entry(name), :read, :private) {
+      :ok(readable) => (readable, system.Lock.shared)
+      :failed(reason) => fail reason
+    }
+  }
+
+  if not take_flock(file) or not take_fcntl_lock(file, mode) { return :held_elsewhere }
+
+  // If the file was replaced after it was opened, a job may hold the new one.
+  if not top.has(name, folders.key_of(folders.details_of(file))) { return :held_elsewhere }
+  :taken(file)
+}
+
+// Takes an exclusive flock on a file or a folder. Returns false if someone else has one.
+pub fn take_flock(file: OpenFile) -> Bool {
+  match FileControl.flock(file, :exclusive) {
+    :done => true
+    :failed(:busy) => false
+    :failed(reason) => fail reason
+  }
+}
+
+fn take_fcntl_lock(file: OpenFile, mode: system.Lock) -> Bool {
+  match Disk.lock(file, 0, whole_file, mode) {
+    :done => {}
+    :failed(:busy) => return false
+    :failed(reason) => fail reason
+  }
+
+  // A shared lock is granted beside a job's shared one.
+  match Disk.is_locked(file, 0, whole_file) {
+    :unlocked => true
+    :locked => false
+    :failed(reason) => fail reason
+  }
+}
