@@ -1,4 +1,62 @@
+// scratch-cleaner ROOT --free SIZE
+import cli
+import io
+import settings
+import system { FsError }
+import unix { FileInfo }
+import ./cleaner { Summary }
+import ./folders { Folder }
 import ./locks
-import ./measure
+import ./survey { Policy }
 
-fn main() {}
+// Frees space by deleting the stalest of the folders in ROOT, each of which is one job's tree.
+data Options {
+  root: cli.File,
+  free: Text,                     // how much space to recover, such as 500M or 20G
+  min_age: Duration = 0s,         // keep trees that were used more recently than this
+  lock_name: LockName = ".lock",  // the name of the lock file in each tree
+}
+
+Options is cli.Cli {
+  root as "ROOT", free as "--free SIZE", lock_name as "--lock-name NAME"
+}
+
+type LockName = Text
+  where it is not "" | "." | ".." and not it.has('/') and not it.has(0), "has to be one file name"
+
+type Refusal = whole_machine | other_cleaner
+
+const program = "scratch-cleaner"
+
+fn main() -> u8 {
+  options = cli.read<Options>(program) catch e { return cli.report(e) }
+  goal = settings.SizeBase.binary.parse_size(options.free)
+    else return cli.report(cli.invalid(program, "--free has to be a size, such as 500M or 20G"))
+
+  summary = run(options, goal) catch e {
+    return match e {
+      io.Error(cause) => io.report(2, "scratch-cleaner: {cause}")
+      FsError(cause) => io.report(2, "scratch-cleaner: can't use the root: {cause}")
+      Refusal(:whole_machine) => io.report(2, "scratch-cleaner: the root can't be /")
+      Refusal(:other_cleaner) => io.report(2, "scratch-cleaner: another run has locked the root")
+    }
+  }
+
+  if summary.bytes < goal { 1 } else if summary.has_trouble { 3 } else { 0 }
+}
+
+fn run(options: Options, goal: Int) -> Summary {
+  root = open_root(options.root.path())
+  policy = Policy { lock_name: system.raw_name_bytes(options.lock_name), min_age: options.min_age }
+  cleaner.preview(root, goal, policy)
+}
+
+// The root stays locked for as long as it's open, since two runs would get in each other's way.
+fn open_root(path: Path) -> Folder {
+  root = Folder.of(io.Folder.open_to_edit(path).into_handle())
+
+  // That's what "$SCRATCH/" becomes if the variable isn't set.
+  if FileInfo.real_path_of(root.handle) is :ok("/") { fail Refusal.whole_machine }
+  if not locks.take_flock(root.handle) { fail Refusal.other_cleaner }
+  root
+}

@@ -1,0 +1,39 @@
+// Words the lines of the report. Each is one line, whatever bytes a name has in it.
+import printf
+import system
+import time
+import ./plan { Tree }
+import ./survey { Skip }
+
+pub fn skipped(name: [u8], why: Skip) -> Text {
+  reason = match why {
+    :locked => "its lock is held"
+    :too_fresh => "it was used too recently"
+    :has_mount => "something is mounted in it"
+    :replaced => "it was moved or replaced during this run"
+    :unknown_lock(:not_file) => "its lock file isn't a regular file"
+    :unknown_lock(cause) => "can't check its lock: {cause}"
+    :unreadable(cause) => "can't read it: {cause}"
+  }
+
+  "skipped {quoted(name)}: {reason}"
+}
+
+pub fn would_remove(tree: Tree, bytes: Int) -> Text {
+  bound = if tree.is_partly_measured { "at least " } else { "" }
+  "would remove {quoted(tree.name)}: {bound}{size(bytes)}, {last_use(tree)}"
+}
+
+pub fn total(verb: Str, bytes: Int, goal: Int) -> Text {
+  shortfall = if bytes < goal { ", which is {size(goal - bytes)} short" } else { "" }
+  "{verb} {size(bytes)} ({bytes} bytes) of the {size(goal)} asked for{shortfall}"
+}
+
+fn quoted(name: [u8]) -> Text { "{quoted_line(system.decode_file_name(name))}" }
+
+fn size(bytes: Int) -> Text { printf.format_size(bytes, :binary) }
+
+fn last_use(tree: Tree) -> Text {
+  moment = system.FileTime.from_seconds(tree.last_used.seconds).moment()
+  "last used {time.date(moment)} {time.time_of_day(moment)} UTC"
+}

@@ -1,0 +1,69 @@
+// Finds the trees in the root that may be removed, and measures them.
+import system { FsError }
+import ./folders { Folder }
+import ./locks
+import ./measure
+import ./plan { Tree }
+
+// What protects a tree from removal.
+pub data Policy { lock_name: List<u8>, min_age: Duration }
+
+// Why a tree is left alone.
+pub type Skip =
+  | locked
+  | too_fresh
+  | has_mount
+  | replaced
+  | unknown_lock(FsError)
+  | unreadable(FsError)
+
+// Whether the operator has to look into it.
+pub fn Skip.is_trouble(self) -> Bool { self is :unknown_lock(_) | :unreadable(_) }
+
+pub fn Skip.of(reason: FsError) -> Skip {
+  match reason {
+    :cross_device => :has_mount
+    :changed => :replaced
+    else => :unreadable(reason)
+  }
+}
+
+pub data Skipped { name: List<u8>, why: Skip }
+
+// `trees` has the stalest first.
+pub data Survey { trees: List<Tree>, skipped: List<Skipped> }
+
+pub fn run(root: Folder, policy: Policy) -> Survey {
+  var trees = List<Tree>(), skipped = List<Skipped>()
+  for name in root.names().sorted() {
+    details = root.examine(name) else continue
+
+    // The root is often a disk of its own, and lost+found then belongs to fsck.
+    if details.kind is not :folder or name == "lost+found".bytes { continue }
+    trees.push(inspect(root, name, policy)) catch why { skipped.push(Skipped { name, why }) }
+  }
+
+  Survey { trees: plan.stalest_first(trees), skipped }
+}
+
+// Fails with a Skip if the tree is to be left alone.
+fn inspect(root: Folder, name: [u8], policy: Policy) -> Tree {
+  top = root.open(name) catch reason { fail Skip.of(reason) }
+
+  // The lock is released at once, so that measuring doesn't hold up a job.
+  if is_locked(top, policy.lock_name) { fail Skip.locked }
+
+  tree = measure.tree(name, top) catch reason { fail Skip.of(reason) }
+  if is_too_fresh(tree, policy.min_age, Clock.now()) { fail Skip.too_fresh }
+  tree
+}
+
+fn is_locked(top: Folder, lock_name: [u8]) -> Bool {
+  attempt = locks.try_lock(top, lock_name) catch reason { fail Skip.unknown_lock(reason) }
+  attempt is :held_elsewhere
+}
+
+// With no minimum, even a tree on a disk whose clock is ahead of ours is old enough.
+fn is_too_fresh(tree: Tree, min_age: Duration, now: Moment) -> Bool {
+  min_age > 0s and now - tree.last_used.moment() < min_age
+}
