@@ -23,3 +23,5 @@ pub fn make_file(path: Path, size: Int) {
 pub fn set_modified(path: Path, when: Moment) {
   file_details.set_times(path, FileTime.of(when), FileTime.of(when))
 }
+
+pub fn mode_of(path: Path) -> Int? { file_details.metadata(path, false)?.mode }

@@ -5,6 +5,7 @@ import settings
 import system { FsError }
 import unix { FileInfo }
 import ./cleaner { Summary }
+import ./custody
 import ./folders { Folder }
 import ./locks
 import ./survey { Policy }

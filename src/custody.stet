@@ -1,0 +1,148 @@
+// Makes every change to the disk, and keeps each one inside the tree that's being removed.
+//
+// An open descriptor isn't fooled by a symbolic link, but it does follow a folder that's moved out
+// of the root. So there are two more defenses:
+// - A folder is given a random name before it's emptied. A job that then moves or swaps it by the
+//   name that it knows finds nothing there.
+// - Just before each change, every open folder is checked to be where it was put.
+//
+// Folders are moved up into the tree's top as they're renamed. That keeps the check to two folders,
+// however deep the tree was.
+import codec
+import system { Disk, FsError }
+import unix { FileControl, Metadata }
+import ./folders { Folder }
+import ./plan { FileKey }
+
+const private_prefix = ".cleaning-"
+
+// Read, write and search, for the owner.
+const owner_rights = 0o700
+
+type Held { name: List<u8>, folder: Folder }
+
+// `held` leads from the tree's top to the current folder, and each is named in the one before.
+pub type Custody { root: read Folder, held: List<Held> }
+
+// Fails with :changed unless the name still leads to the folder that was measured.
+pub fn Custody.open(root: Folder, name: [u8], measured: FileKey) -> Custody {
+  top = root.open(name)
+  if top.key() != measured { fail FsError.changed }
+  Custody { root, held: [Held { name, folder: top }] }
+}
+
+pub fn Custody.top(self) -> read Folder { @held[0].folder }
+pub fn Custody.top_name(self) -> [u8] { @held[0].name }
+pub fn Custody.here(self) -> read Folder { @held[@held.size - 1].folder }
+
+// Whether the current folder is still below the root, by the names that it was opened with.
+pub fn Custody.is_in_place(self) -> Bool {
+  for at, held in reverse @held {
+    parent = if at == 0 { @root } else { @held[at - 1].folder }
+    if not parent.has(held.name, held.folder.key()) { return false }
+  }
+
+  true
+}
+
+// Opens a folder in the current one and makes it current, with any rights that its owner lacked.
+pub fn Custody.enter(edit self, name: [u8]) {
+  folder = @here().open(name) catch :denied {
+    @make_readable(name)
+    @here().open(name)
+  }
+
+  @held.push(Held { name, folder })
+  @make_writable()
+}
+
+pub fn Custody.leave(edit self) {
+  require @held.size > 1
+
+  _ = @held.pop()
+}
+
+// Gives the current folder's owner the rights to empty it. If that's refused, the removals may work
+// all the same, and they'll report it if they don't.
+pub fn Custody.make_writable(self) {
+  details = @here().details
+  if (details.mode & owner_rights) != owner_rights {
+    @grant_rights("", details) catch _ {}
+  }
+}
+
+// A folder that can't be opened has to be changed by name. That follows no symbolic link, but would
+// change a hard link that had just taken the name, so it's only done for a name of the cleaner's.
+fn Custody.make_readable(self, name: [u8]) {
+  details = @here().examine(name) else fail FsError.changed
+  if details.kind is not :folder { fail FsError.changed }
+  if not is_private_name(name) or details.device != @here().details.device { fail FsError.denied }
+  @grant_rights(name, details)
+}
+
+// An empty name stands for the current folder.
+fn Custody.grant_rights(self, name: [u8], details: Metadata) {
+  if not @is_in_place() { fail FsError.changed }
+  if FileControl.chmod_in(@here().handle, name, details.mode | owner_rights) is :failed(reason) {
+    fail reason
+  }
+}
+
+// Removes a file, a link or an empty folder from the current folder.
+pub fn Custody.remove(self, name: [u8]) {
+  if not @is_in_place() { fail FsError.changed }
+  if FileControl.remove_in(@here().handle, name) is :failed(reason) { fail reason }
+}
+
+// Fails with :not_empty unless everything in the tree has been removed.
+pub fn Custody.remove_top(self) {
+  if not @is_in_place() { fail FsError.changed }
+  if FileControl.remove_folder_in(@root.handle, @top_name()) is :failed(reason) { fail reason }
+}
+
+// Gives the tree a private name in the root.
+pub fn Custody.rename_top(edit self) {
+  name = @rename(@root, @top_name(), @root)
+  if not @root.has(name, @top().key()) {
+    @put_back(name)
+    fail FsError.changed
+  }
+
+  @held[0].name = name
+}
+
+// Undoes the renaming of something that had just taken the tree's name, such as a new job's tree.
+fn Custody.put_back(self, name: [u8]) {
+  if FileControl.rename_new_in(@root.handle, name, @root.handle, @top_name()) is :failed(reason) {
+    fail reason
+  }
+}
+
+// Moves a folder from the current one into the top, and returns its private name there.
+pub fn Custody.hoist(edit self, name: [u8]) -> List<u8> {
+  @rename(@here(), name, @top()) catch :denied {
+    // A read-only folder can be renamed, but it can't change parents until it's writable.
+    private_name = @rename(@here(), name, @here())
+    @enter(private_name)
+    @leave()
+    @rename(@here(), private_name, @top())
+  }
+}
+
+fn Custody.rename(self, from: Folder, name: [u8], to: Folder) -> List<u8> {
+  private_name = concat([private_prefix, codec.hex(Random.bytes(8))])
+  if not @is_in_place() { fail FsError.changed }
+  if FileControl.rename_new_in(from.handle, name, to.handle, private_name) is :failed(reason) {
+    fail reason
+  }
+
+  private_name
+}
+
+// Creates an empty file in the top.
+pub fn Custody.create(self, name: [u8]) {
+  if not @is_in_place() { fail FsError.changed }
+  if Disk.open(@top().handle.entry(name), :create_new, :default) is :failed(reason) { fail reason }
+}
+
+pub fn is_private_name(name: [u8]) -> Bool { name.starts_with(private_prefix) }

@@ -1,0 +1,61 @@
+import file_details
+import io
+import system { FakeDisk, Fs }
+import unix { FileInfo }
+import ./fixtures { make_file, mode_of, open_folder }
+
+with Fs, Disk, FileInfo, FileControl = FakeDisk.new()
+
+fn make_root() -> Folder {
+  io.make_folders("root/job/a/b")
+  make_file("root/job/a/b/file", 1)
+  make_file("root/job/a/file", 1)
+  open_folder("root")
+}
+
+fn open_job(root: Folder) -> Custody { Custody.open(root, "job", root.open("job").key()) }
+
+test "a folder is hoisted and entered whatever its mode" {
+  root = make_root()
+  file_details.chmod("root/job/a/b", each(0o755, 0o555, 0o444, 0o111, 0))
+  var custody = open_job(root)
+  custody.enter("a")
+  name = custody.hoist("b")
+  custody.leave()
+
+  custody.enter(name)
+  custody.remove("file")
+  expect is_private_name(name) and custody.here().names() == []
+  expect io.list_names("root/job/a") == ["file"]
+}
+
+test "nothing is changed in a folder that has been moved out of the root" {
+  root = make_root()
+  var custody = open_job(root)
+  custody.enter("a")
+  moved: Path = if each(true, false) { "root/job" } else { "root/job/a" }
+  io.rename(moved, "outside")
+  file_details.make_symlink("/here/outside", moved)
+  changes = Fs.changes_tried
+
+  expect custody.remove("file") fails :changed
+  expect custody.hoist("b") fails :changed
+  expect custody.create("new") fails :changed
+  expect Fs.changes_tried == changes
+}
+
+test "a folder that can't be opened keeps its mode while it has a name that a job knows" {
+  root = make_root()
+  file_details.chmod("root/job/a", 0)
+  var custody = open_job(root)
+  expect custody.enter("a") fails :denied
+  expect mode_of("root/job/a") == 0
+}
+
+test "a tree that was replaced after it was measured isn't opened" {
+  root = make_root()
+  measured = root.open("job").key()
+  io.rename("root/job", "root/other")
+  io.make_folders("root/job")
+  expect Custody.open(root, "job", measured) fails :changed
+}
