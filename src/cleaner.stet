@@ -2,6 +2,7 @@
 import system { Stdout }
 import ./folders { Folder }
 import ./plan { Tree }
+import ./removal
 import ./report
 import ./survey { Policy, Skip }
 
@@ -19,6 +20,31 @@ pub fn preview(root: Folder, goal: Size, policy: Policy) -> Summary {
 
   say(report.total("would free", summary.bytes, goal))
   summary
+}
+
+// Goes by the space that each removal gave back, and not by the estimate. So a tree that has been
+// locked or has shrunk since the survey is made up for by the next one.
+pub fn clean(root: Folder, goal: Size, policy: Policy) -> Summary {
+  var summary = Summary {}
+  for tree in find_trees(root, policy, edit summary) {
+    if summary.bytes >= goal { break }
+    summary.record(tree, removal.remove(root, tree, policy.lock_name))
+  }
+
+  say(report.total("freed", summary.bytes, goal))
+  summary
+}
+
+fn Summary.record(edit self, tree: Tree, done: removal.Removal) {
+  @bytes += done.bytes
+  match done.outcome {
+    :removed => say(report.removed(tree, done.bytes))
+    :skipped(why) => @skip(tree.name, why)
+    :unfinished(obstacle, left_as) => {
+      say(report.unfinished(tree, done.bytes, obstacle, left_as))
+      @has_trouble = true
+    }
+  }
 }
 
 fn find_trees(root: Folder, policy: Policy, edit summary: Summary) -> List<Tree> {

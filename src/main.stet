@@ -5,7 +5,6 @@ import settings
 import system { FsError }
 import unix { FileInfo }
 import ./cleaner { Summary }
-import ./custody
 import ./folders { Folder }
 import ./locks
 import ./survey { Policy }
@@ -14,12 +13,13 @@ import ./survey { Policy }
 data Options {
   root: cli.File,
   free: Text,                     // how much space to recover, such as 500M or 20G
+  dry_run: Bool,                  // say what would be removed, and change nothing
   min_age: Duration = 0s,         // keep trees that were used more recently than this
   lock_name: LockName = ".lock",  // the name of the lock file in each tree
 }
 
 Options is cli.Cli {
-  root as "ROOT", free as "--free SIZE", lock_name as "--lock-name NAME"
+  root as "ROOT", dry_run as "-n --dry-run", free as "--free SIZE", lock_name as "--lock-name NAME"
 }
 
 type LockName = Text
@@ -49,7 +49,8 @@ fn main() -> u8 {
 fn run(options: Options, goal: Int) -> Summary {
   root = open_root(options.root.path())
   policy = Policy { lock_name: system.raw_name_bytes(options.lock_name), min_age: options.min_age }
-  cleaner.preview(root, goal, policy)
+  if options.dry_run { return cleaner.preview(root, goal, policy) }
+  cleaner.clean(root, goal, policy)
 }
 
 // The root stays locked for as long as it's open, since two runs would get in each other's way.

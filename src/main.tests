@@ -45,7 +45,21 @@ test "a dry run lists the stalest trees that meet the goal" with scenarios {
       "would free 48.0 KiB (49152 bytes) of the 40.0 KiB asked for",
     ])
 
-    expect run_command("root --free 40K") == CommandResult { stdout }
+    expect run_command("root --free 40K --dry-run") == CommandResult { stdout }
+    expect io.list_names("root") == ["mid", "new", "old"]
+  })
+}
+
+test "a real run removes the stalest trees, and stops at the goal" with scenarios {
+  with_three_jobs(() => {
+    stdout = lines([
+      `removed "old": 16.0 KiB, last used 1970-01-02 00:00:00 UTC`,
+      `removed "mid": 32.0 KiB, last used 1970-01-03 00:00:00 UTC`,
+      "freed 48.0 KiB (49152 bytes) of the 48.0 KiB asked for",
+    ])
+
+    expect run_command("root --free 48K") == CommandResult { stdout }
+    expect io.list_names("root") == ["new"] and io.list_names("root/new") == ["file"]
   })
 }
 
@@ -63,7 +77,7 @@ test "trees that are locked, fresh or have a mount are skipped" with scenarios {
       "would free 32.0 KiB (32768 bytes) of the 40.0 KiB asked for, which is 8.0 KiB short",
     ])
 
-    expect run_command("root --free 40K --min-age 1h --lock-name busy")
+    expect run_command("root --free 40K -n --min-age 1h --lock-name busy")
       == CommandResult { exit_code: 1, stdout }
   })
 }
@@ -80,12 +94,12 @@ test "a tree whose lock can't be checked is skipped, and reported on one line" w
 
 test "files and links in the root aren't trees, and nor is lost+found" with scenarios {
   with_three_jobs(() => {
-    before = run_command("root --free 1G")
+    before = run_command("root --free 1G -n")
     io.make_folders("outside/folder")
     io.make_folders("root/lost+found")
     make_file("root/loose", 9999)
     file_details.make_symlink("../outside", "root/link")
-    expect run_command("root --free 1G") == before
+    expect run_command("root --free 1G -n") == before
   })
 }
 

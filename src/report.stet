@@ -3,10 +3,13 @@ import printf
 import system
 import time
 import ./plan { Tree }
+import ./removal { Obstacle }
 import ./survey { Skip }
 
-pub fn skipped(name: [u8], why: Skip) -> Text {
-  reason = match why {
+pub fn skipped(name: [u8], why: Skip) -> Text { "skipped {quoted(name)}: {explain_skip(why)}" }
+
+fn explain_skip(why: Skip) -> Text {
+  match why {
     :locked => "its lock is held"
     :too_fresh => "it was used too recently"
     :has_mount => "something is mounted in it"
@@ -14,9 +17,24 @@ pub fn skipped(name: [u8], why: Skip) -> Text {
     :unknown_lock(:not_file) => "its lock file isn't a regular file"
     :unknown_lock(cause) => "can't check its lock: {cause}"
     :unreadable(cause) => "can't read it: {cause}"
+    :immovable(cause) => "can't rename it: {cause}"
+  }
+}
+
+pub fn removed(tree: Tree, bytes: Int) -> Text {
+  "removed {quoted(tree.name)}: {size(bytes)}, {last_use(tree)}"
+}
+
+pub fn unfinished(tree: Tree, bytes: Int, obstacle: Obstacle, left_as: [u8]) -> Text {
+  rest = "the rest is in {quoted(left_as)}"
+  explanation = match obstacle {
+    :refilling => "it keeps refilling; {rest}"
+    :moved => "something else moved or removed it"
+    :lock(why) => "{explain_skip(why)}; {rest}"
+    :stuck(name, reason) => "can't remove {quoted(name)}: {reason}; {rest}"
   }
 
-  "skipped {quoted(name)}: {reason}"
+  "unfinished {quoted(tree.name)}: {size(bytes)} freed, but {explanation}"
 }
 
 pub fn would_remove(tree: Tree, bytes: Int) -> Text {

@@ -16,9 +16,10 @@ pub type Skip =
   | replaced
   | unknown_lock(FsError)
   | unreadable(FsError)
+  | immovable(FsError)
 
 // Whether the operator has to look into it.
-pub fn Skip.is_trouble(self) -> Bool { self is :unknown_lock(_) | :unreadable(_) }
+pub fn Skip.is_trouble(self) -> Bool { self is :unknown_lock(_) | :unreadable(_) | :immovable(_) }
 
 pub fn Skip.of(reason: FsError) -> Skip {
   match reason {

@@ -1,0 +1,143 @@
+// Removes one tree while holding its lock, and counts the space that comes back.
+import system { FsError, OpenFile }
+import unix { Metadata }
+import ./custody { Custody }
+import ./folders { Folder }
+import ./locks
+import ./plan { Tree }
+import ./survey { Skip }
+
+// Why a tree is still there.
+pub type Obstacle = refilling | moved | lock(Skip) | stuck(name: List<u8>, reason: FsError)
+
+// A tree that's :skipped has lost nothing. The rest of an :unfinished one is at `left_as`.
+pub type Outcome = removed | skipped(Skip) | unfinished(Obstacle, left_as: List<u8>)
+
+pub data Removal { outcome: Outcome, bytes: Size = 0 }
+
+// `hoisted` has the folders that have been moved into the top, and are still to be emptied.
+type Sweep {
+  custody: Custody,
+  lock_name: [u8],
+  lock: OpenFile? = none,
+  hoisted: List<List<u8>> = [],
+  bytes: Size = 0,
+  first_failure: Obstacle? = none,
+}
+
+pub fn remove(root: Folder, tree: Tree, lock_name: [u8]) -> Removal {
+  var sweep = begin(root, tree, lock_name) catch why { return Removal { outcome: :skipped(why) } }
+  sweep.attempt() catch obstacle {
+    outcome = Outcome.unfinished(obstacle, left_as: sweep.custody.top_name())
+    return Removal { outcome, bytes: sweep.bytes }
+  }
+
+  Removal { outcome: :removed, bytes: sweep.bytes }
+}
+
+// Locks the tree and takes it away from its name. Fails with a Skip.
+fn begin(root: Folder, tree: Tree, lock_name: [u8]) -> Sweep {
+  opened = Custody.open(root, tree.name, tree.top) catch reason { fail Skip.of(reason) }
+  var sweep = Sweep { custody: opened, lock_name }
+  sweep.hold_lock()
+  sweep.custody.rename_top() catch reason {
+    fail if reason is :changed | :missing { Skip.replaced } else { Skip.immovable(reason) }
+  }
+
+  sweep.custody.make_writable()
+  sweep
+}
+
+// Makes sure that no job holds the tree's lock, or fails with a Skip. A missing lock file is
+// created, or a job could make and lock one unseen. That can't be done on a full disk or in a
+// read-only folder, but then a job can't do it either.
+fn Sweep.hold_lock(edit self) {
+  {
+    if @has_lock() { return }
+    if @custody.top().examine(@lock_name) is none {
+      @custody.create(@lock_name) catch _ {}
+    }
+
+    @lock = match locks.try_lock(@custody.top(), @lock_name) {
+      :taken(file) => file
+      :no_lock_file => none
+      :held_elsewhere => fail Skip.locked
+    }
+  } catch FsError(reason) {
+    fail Skip.unknown_lock(reason)
+  }
+}
+
+fn Sweep.has_lock(self) -> Bool {
+  @lock is some(file) and @custody.top().has(@lock_name, folders.key_of(folders.details_of(file)))
+}
+
+// Goes through the tree once. Fails with an Obstacle unless the tree is then gone.
+fn Sweep.attempt(edit self) {
+  @first_failure = none
+  @hold_lock() catch why { fail Obstacle.lock(why) }
+  {
+    for name in @names_in_top() { @clear(name) }
+    while @hoisted.pop() is some(name) {
+      @empty_folder(name) catch reason { @note(name, reason) }
+    }
+
+    if not @custody.is_in_place() { fail Obstacle.moved }
+    if @remove_top_if_empty() { return }
+  } catch FsError(reason) {
+    @note(copy @custody.top_name(), reason)
+  }
+
+  fail @first_failure else Obstacle.refilling
+}
+
+// Leaves out the lock file, which has to go last.
+fn Sweep.names_in_top(self) -> List<List<u8>> {
+  @custody.top().names().filter(name => name != @lock_name)
+}
+
+fn Sweep.remove_top_if_empty(edit self) -> Bool {
+  if not @names_in_top().is_empty() { return false }
+  if @has_lock() { @clear(@lock_name) }
+  @custody.remove_top()
+  @bytes += folders.space_of(@custody.top().details)
+  true
+}
+
+// Gets a name out of the current folder, by removing it or by hoisting it.
+fn Sweep.clear(edit self, name: [u8]) {
+  {
+    details = @custody.here().examine(name) else return
+    @remove_and_count(name, details) catch :not_empty { @hoisted.push(@custody.hoist(name)) }
+  } catch reason {
+    @note(name, reason)
+  }
+}
+
+// Clears all that's in a folder of the current one, and removes it.
+fn Sweep.empty_folder(edit self, name: [u8]) {
+  @custody.enter(name)
+  details = @custody.here().details
+  for inner in @names_here() { @clear(inner) }
+  @custody.leave()
+  @remove_and_count(name, details)
+}
+
+fn Sweep.names_here(edit self) -> List<List<u8>> {
+  @custody.here().names() catch reason {
+    @note(copy @custody.top_name(), reason)
+    []
+  }
+}
+
+fn Sweep.remove_and_count(edit self, name: [u8], details: Metadata) {
+  @custody.remove(name)
+  if not folders.has_other_names(details) { @bytes += folders.space_of(details) }
+}
+
+// Keeps the first failure that isn't just a sign that another process is changing the tree.
+fn Sweep.note(edit self, name: [u8], reason: FsError) {
+  if @first_failure is none and reason is not :changed | :missing | :not_empty {
+    @first_failure = Obstacle.stuck(name: name, reason: reason)
+  }
+}

@@ -1,0 +1,68 @@
+import file_details
+import io
+import system { Disk, FakeDisk, Fs }
+import unix { FileControl, FileInfo }
+import ./fixtures { make_chain, make_file, mode_of, open_folder }
+import ./measure
+
+with Fs, Disk, FileInfo, FileControl = FakeDisk.new()
+
+// What a folder and a short file or link take on the fake disk.
+const folder_bytes = 4096
+const block = 512
+
+fn measure_job() -> Tree { measure.tree("job", open_folder("root/job")) }
+fn remove_job() -> Removal { remove(open_folder("root"), measure_job(), ".lock") }
+
+test "a deep tree is removed, and its space is counted" {
+  make_chain("root/job", 100, folder => folder.save("file\n", "x", durable: false))
+  expect remove_job() == Removal { outcome: :removed, bytes: 101 * folder_bytes + 100 * block }
+  expect io.list_names("root") == []
+}
+
+test "read-only and unreadable folders are removed" {
+  io.make_folders("root/job/a/b/c")
+  make_file("root/job/a/b/c/file", 1)
+  make_file("root/job/a/file", 1)
+  mode = each(0o555, 0o444, 0o111, 0)
+  file_details.chmod("root/job/a/b/c", mode)
+  file_details.chmod("root/job/a/b", mode)
+  file_details.chmod("root/job/a", mode)
+  file_details.chmod("root/job", 0o555)
+  expect remove_job() == Removal { outcome: :removed, bytes: 4 * folder_bytes + 2 * block }
+}
+
+test "what a link leads to keeps its contents and mode, and isn't counted" {
+  io.make_folders("root/job")
+  io.make_folders("outside")
+  make_file("outside/file", 65536)
+  file_details.make_hard_link("outside/file", "root/job/hard")
+  file_details.make_symlink("/here/outside", "root/job/soft")
+  file_details.chmod("outside/file", 0o400)
+  file_details.chmod("outside", 0o500)
+
+  expect remove_job() == Removal { outcome: :removed, bytes: folder_bytes + block }
+  expect mode_of("outside") == 0o500 and mode_of("outside/file") == 0o400
+  expect io.read("outside/file").size == 65536
+}
+
+test "a tree that was locked after it was measured is left as it is" {
+  io.make_folders("root/job/a")
+  tree = measure_job()
+  _job = io.lock("root/job/.lock")
+  expect remove(open_folder("root"), tree, ".lock") == Removal { outcome: :skipped(:locked) }
+  expect io.list_names("root/job") == [".lock", "a"]
+}
+
+test "a mount that appears after the tree was measured isn't entered" {
+  io.make_folders("root/job/mount")
+  make_file("root/job/mount/file", 1)
+  make_file("root/job/other", 1)
+  tree = measure_job()
+  Fs.mount("root/job/mount")
+
+  done = remove(open_folder("root"), tree, ".lock")
+  :unfinished(:stuck(name, :cross_device), left_as) = done.outcome else panic("it wasn't stuck")
+  expect done.bytes == block
+  expect io.list_names("root/{left_as.utf8_lossy()}/{name.utf8_lossy()}") == ["file"]
+}
