@@ -1,7 +1,8 @@
 // Helpers that set up a fake disk. The scratch root is "root", and "outside" is beside it.
 import file_details
 import io
-import system { FileTime }
+import system { FileTime, OpenFile }
+import unix { FileInfo }
 import ./folders { Folder }
 
 pub fn open_folder(path: Path) -> Folder { Folder.of(io.Folder.open_to_edit(path).into_handle()) }
@@ -25,3 +26,35 @@ pub fn set_modified(path: Path, when: Moment) {
 }
 
 pub fn mode_of(path: Path) -> Int? { file_details.metadata(path, false)?.mode }
+
+// Plays a stray process that's always a step ahead. Each time that a folder is about to be listed,
+// it adds a subfolder that isn't empty, until it has done that `times` times.
+pub shared type Digger { pub times: Int }
+
+pub Digger is FileInfo {
+  fn read_names(edit self, folder: OpenFile, start: Bool) -> FileInfo.read_names {
+    if start and @times > 0 {
+      @times -= 1
+      name = "dug {@times}"
+      for path in [name, "{name}/end"] { _ = system.Fs.mkdir(folder.below(path), :default) }
+    }
+
+    FileInfo.read_names(folder, start)
+  }
+
+  forward stat,
+    stat_of,
+    id_of,
+    open_parent,
+    read_folder,
+    read_link_in,
+    disk_space,
+    get_attribute,
+    read_attributes,
+    check_access,
+    has_writer_in,
+    real_path_of,
+    take_cause,
+    forget_causes,
+    are_new_files_private
+}

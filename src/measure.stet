@@ -1,6 +1,7 @@
 // Walks a job's tree, to find how much space it holds and when it was last used.
 import system { FileTime, FsError }
 import unix { Metadata }
+import ./allowance { Allowance, usual_new_folders }
 import ./folders { Folder }
 import ./plan { SharedName, Tree, Usage }
 import ./trail { Trail }
@@ -8,12 +9,13 @@ import ./trail { Trail }
 type Names = List<List<u8>>
 
 // Fails with :cross_device if something is mounted in the tree.
-pub fn tree(name: [u8], take top: Folder) -> Tree {
+pub fn tree(name: [u8], take top: Folder, new_folders: Size = usual_new_folders) -> Tree {
+  var budget = Allowance.new(Clock.now(), new_folders)
   var found = Tree { name, top: top.key(), last_used: last_written(top.details), usage: Usage {} }
   count(edit found, top.details)
 
   // For each folder from the top to the current one, the subfolders that are still to be entered.
-  var waiting: List<Names> = [count_entries(edit found, top)]
+  var waiting: List<Names> = [count_entries(edit found, top, edit budget)]
   var trail = Trail.new(top)
   while not waiting.is_empty() {
     subfolder = waiting[waiting.size - 1].pop() else {
@@ -27,20 +29,25 @@ pub fn tree(name: [u8], take top: Folder) -> Tree {
       continue
     }
 
-    waiting.push(count_entries(edit found, trail.deepest_open()))
+    waiting.push(count_entries(edit found, trail.deepest_open(), edit budget))
   }
 
   found
 }
 
-// Counts what's directly in a folder, and returns the names of its subfolders.
-fn count_entries(edit found: Tree, folder: Folder) -> Names {
+// Counts what's directly in a folder, and returns the names of the subfolders to enter.
+fn count_entries(edit found: Tree, folder: Folder, edit budget: Allowance) -> Names {
   var subfolders: Names = []
   {
     for name in folder.names() {
       details = folder.examine(name) else continue
       count(edit found, details)
-      if details.kind is :folder { subfolders.push(name) }
+      if details.kind is not :folder { continue }
+      if budget.admits(details.changed) {
+        subfolders.push(name)
+      } else {
+        found.is_partly_measured = true
+      }
     }
   } catch reason {
     go_on_without(edit found, reason)

@@ -2,7 +2,7 @@ import file_details
 import io
 import system { Disk, FakeDisk, Fs }
 import unix { FileControl, FileInfo }
-import ./fixtures { make_chain, make_file, open_folder, set_modified }
+import ./fixtures { Digger, make_chain, make_file, open_folder, set_modified }
 
 with Fs, Disk, FileInfo, FileControl = FakeDisk.new()
 
@@ -69,4 +69,17 @@ test "a mount or a failing disk stops the measurement" {
 
   Fs.mount("job/a/proc")
   expect measure_job() fails :cross_device
+}
+
+test "a tree that keeps getting deeper is only partly measured" {
+  io.make_folders("job")
+  Fs.time += 1_000_000_000_000  // What's made from here on is newer than the walk's start.
+  with FileInfo = Digger { times: 1 << 40 } {
+    expect tree("job", open_folder("job"), new_folders: 20).is_partly_measured
+  }
+}
+
+test "folders that were there at the start don't use up the allowance" {
+  make_chain("job", 30, _ => {})
+  expect not tree("job", open_folder("job"), new_folders: 0).is_partly_measured
 }

@@ -1,14 +1,24 @@
 // Removes one tree while holding its lock, and counts the space that comes back.
 import system { FsError, OpenFile }
+import tasks
 import unix { Metadata }
+import ./allowance { Allowance, usual_new_folders }
 import ./custody { Custody }
 import ./folders { Folder }
 import ./locks
 import ./plan { Tree }
 import ./survey { Skip }
 
+// The pause before each further attempt at a tree, which gives a dying process time to exit.
+const retry_pauses = [50ms, 100ms, 200ms, 400ms]
+
 // Why a tree is still there.
-pub type Obstacle = refilling | moved | lock(Skip) | stuck(name: List<u8>, reason: FsError)
+pub type Obstacle =
+  | refilling
+  | moved
+  | made_again
+  | lock(Skip)
+  | stuck(name: List<u8>, reason: FsError)
 
 // A tree that's :skipped has lost nothing. The rest of an :unfinished one is at `left_as`.
 pub type Outcome = removed | skipped(Skip) | unfinished(Obstacle, left_as: List<u8>)
@@ -20,25 +30,45 @@ type Sweep {
   custody: Custody,
   lock_name: [u8],
   lock: OpenFile? = none,
+  budget: Allowance,
   hoisted: List<List<u8>> = [],
   bytes: Size = 0,
   first_failure: Obstacle? = none,
 }
 
-pub fn remove(root: Folder, tree: Tree, lock_name: [u8]) -> Removal {
-  var sweep = begin(root, tree, lock_name) catch why { return Removal { outcome: :skipped(why) } }
-  sweep.attempt() catch obstacle {
+pub fn remove(
+  root: Folder,
+  tree: Tree,
+  lock_name: [u8],
+  new_folders: Size = usual_new_folders,
+) -> Removal {
+  budget = Allowance.new(Clock.now(), new_folders)
+  var sweep = begin(root, tree, lock_name, budget) catch why {
+    return Removal { outcome: :skipped(why) }
+  }
+
+  sweep.attempt_with_retries() catch obstacle {
     outcome = Outcome.unfinished(obstacle, left_as: sweep.custody.top_name())
     return Removal { outcome, bytes: sweep.bytes }
   }
 
-  Removal { outcome: :removed, bytes: sweep.bytes }
+  Removal { outcome: outcome_at(root, tree.name), bytes: sweep.bytes }
+}
+
+// A process that writes by full paths may have made the tree again. That could as well be a new job
+// with the same name, so it's reported and left alone.
+fn outcome_at(root: Folder, name: [u8]) -> Outcome {
+  successor = root.examine(name) catch reason {
+    return :unfinished(:stuck(name: name, reason: reason), left_as: name)
+  }
+
+  if successor is none { :removed } else { :unfinished(:made_again, left_as: name) }
 }
 
 // Locks the tree and takes it away from its name. Fails with a Skip.
-fn begin(root: Folder, tree: Tree, lock_name: [u8]) -> Sweep {
+fn begin(root: Folder, tree: Tree, lock_name: [u8], budget: Allowance) -> Sweep {
   opened = Custody.open(root, tree.name, tree.top) catch reason { fail Skip.of(reason) }
-  var sweep = Sweep { custody: opened, lock_name }
+  var sweep = Sweep { custody: opened, lock_name, budget }
   sweep.hold_lock()
   sweep.custody.rename_top() catch reason {
     fail if reason is :changed | :missing { Skip.replaced } else { Skip.immovable(reason) }
@@ -72,9 +102,23 @@ fn Sweep.has_lock(self) -> Bool {
   @lock is some(file) and @custody.top().has(@lock_name, folders.key_of(folders.details_of(file)))
 }
 
+fn Sweep.attempt_with_retries(edit self) {
+  for pause in retry_pauses {
+    @attempt() catch :refilling | :stuck(_, _) {
+      _ = tasks.sleep(pause)
+      continue
+    }
+
+    return
+  }
+
+  @attempt()
+}
+
 // Goes through the tree once. Fails with an Obstacle unless the tree is then gone.
 fn Sweep.attempt(edit self) {
   @first_failure = none
+  @budget.renew()
   @hold_lock() catch why { fail Obstacle.lock(why) }
   {
     for name in @names_in_top() { @clear(name) }
@@ -108,7 +152,9 @@ fn Sweep.remove_top_if_empty(edit self) -> Bool {
 fn Sweep.clear(edit self, name: [u8]) {
   {
     details = @custody.here().examine(name) else return
-    @remove_and_count(name, details) catch :not_empty { @hoisted.push(@custody.hoist(name)) }
+    @remove_and_count(name, details) catch :not_empty {
+      if @budget.admits(details.changed) { @hoisted.push(@custody.hoist(name)) }
+    }
   } catch reason {
     @note(name, reason)
   }
@@ -118,14 +164,14 @@ fn Sweep.clear(edit self, name: [u8]) {
 fn Sweep.empty_folder(edit self, name: [u8]) {
   @custody.enter(name)
   details = @custody.here().details
-  for inner in @names_here() { @clear(inner) }
+  for inner in @names_here(name) { @clear(inner) }
   @custody.leave()
   @remove_and_count(name, details)
 }
 
-fn Sweep.names_here(edit self) -> List<List<u8>> {
+fn Sweep.names_here(edit self, folder_name: [u8]) -> List<List<u8>> {
   @custody.here().names() catch reason {
-    @note(copy @custody.top_name(), reason)
+    @note(folder_name, reason)
     []
   }
 }

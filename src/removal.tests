@@ -2,7 +2,7 @@ import file_details
 import io
 import system { Disk, FakeDisk, Fs }
 import unix { FileControl, FileInfo }
-import ./fixtures { make_chain, make_file, mode_of, open_folder }
+import ./fixtures { Digger, make_chain, make_file, mode_of, open_folder }
 import ./measure
 
 with Fs, Disk, FileInfo, FileControl = FakeDisk.new()
@@ -65,4 +65,29 @@ test "a mount that appears after the tree was measured isn't entered" {
   :unfinished(:stuck(name, :cross_device), left_as) = done.outcome else panic("it wasn't stuck")
   expect done.bytes == block
   expect io.list_names("root/{left_as.utf8_lossy()}/{name.utf8_lossy()}") == ["file"]
+}
+
+fn remove_while_digging(times: Int) -> Outcome {
+  make_chain("root/job", 30, _ => {})
+  tree = measure_job()
+  Fs.time += 1_000_000_000_000  // What's made from here on is newer than the removal's start.
+  with FileInfo = Digger { times } {
+    remove(open_folder("root"), tree, ".lock", new_folders: 20).outcome
+  }
+}
+
+test "a tree that refills for a while is removed" {
+  expect remove_while_digging(each(1..8)) == :removed
+}
+
+test "a tree that keeps refilling is abandoned after a few attempts" {
+  start = Clock.now()
+  expect remove_while_digging(1 << 40) is :unfinished(:refilling, _)
+  expect 750ms <= Clock.now() - start < 1s
+}
+
+test "a removal that fails once is tried again" {
+  make_chain("root/job", 3, _ => {})
+  FileControl.remove_in.answer_next(:failed(each(:other, :busy, :not_empty)))
+  expect remove_job() == Removal { outcome: :removed, bytes: 4 * folder_bytes }
 }

@@ -30,6 +30,7 @@ pub fn unfinished(tree: Tree, bytes: Int, obstacle: Obstacle, left_as: [u8]) -> 
   explanation = match obstacle {
     :refilling => "it keeps refilling; {rest}"
     :moved => "something else moved or removed it"
+    :made_again => "something has made it again"
     :lock(why) => "{explain_skip(why)}; {rest}"
     :stuck(name, reason) => "can't remove {quoted(name)}: {reason}; {rest}"
   }
