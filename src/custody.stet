@@ -33,6 +33,7 @@ pub fn Custody.open(root: Folder, name: [u8], measured: FileKey) -> Custody {
 
 pub fn Custody.top(self) -> read Folder { @held[0].folder }
 pub fn Custody.top_name(self) -> [u8] { @held[0].name }
+pub fn Custody.depth(self) -> Size { @held.size }
 pub fn Custody.here(self) -> read Folder { @held[@held.size - 1].folder }
 
 // Whether the current folder is still below the root, by the names that it was opened with.
@@ -118,14 +119,15 @@ fn Custody.put_back(self, name: [u8]) {
   }
 }
 
-// Moves a folder from the current one into the top, and returns its private name there.
-pub fn Custody.hoist(edit self, name: [u8]) -> List<u8> {
-  @rename(@here(), name, @top()) catch :denied {
+// Moves a folder from the current one into the top, under a private name. `name` is kept up to
+// date, since the folder may have been renamed even if the move fails.
+pub fn Custody.hoist(edit self, edit name: List<u8>) {
+  name = @rename(@here(), name, @top()) catch :denied {
     // A read-only folder can be renamed, but it can't change parents until it's writable.
-    private_name = @rename(@here(), name, @here())
-    @enter(private_name)
+    name = @rename(@here(), name, @here())
+    @enter(name)
     @leave()
-    @rename(@here(), private_name, @top())
+    @rename(@here(), name, @top())
   }
 }
 

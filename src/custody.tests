@@ -20,7 +20,8 @@ test "a folder is hoisted and entered whatever its mode" {
   file_details.chmod("root/job/a/b", each(0o755, 0o555, 0o444, 0o111, 0))
   var custody = open_job(root)
   custody.enter("a")
-  name = custody.hoist("b")
+  var name = copy "b".bytes
+  custody.hoist(edit name)
   custody.leave()
 
   custody.enter(name)
@@ -39,7 +40,8 @@ test "nothing is changed in a folder that has been moved out of the root" {
   changes = Fs.changes_tried
 
   expect custody.remove("file") fails :changed
-  expect custody.hoist("b") fails :changed
+  var name = copy "b".bytes
+  expect custody.hoist(edit name) fails :changed
   expect custody.create("new") fails :changed
   expect Fs.changes_tried == changes
 }

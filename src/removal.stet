@@ -12,6 +12,10 @@ import ./survey { Skip }
 // The pause before each further attempt at a tree, which gives a dying process time to exit.
 const retry_pauses = [50ms, 100ms, 200ms, 400ms]
 
+// How far down to go while folders can't be hoisted. Each level holds a descriptor, and adds to the
+// check before every change.
+const max_depth_in_place = 64
+
 // Why a tree is still there.
 pub type Obstacle =
   | refilling
@@ -71,11 +75,18 @@ fn begin(root: Folder, tree: Tree, lock_name: [u8], budget: Allowance) -> Sweep 
   var sweep = Sweep { custody: opened, lock_name, budget }
   sweep.hold_lock()
   sweep.custody.rename_top() catch reason {
-    fail if reason is :changed | :missing { Skip.replaced } else { Skip.immovable(reason) }
+    if reason is :changed | :missing { fail Skip.replaced }
+    if not calls_for_work_in_place(reason) { fail Skip.immovable(reason) }
   }
 
   sweep.custody.make_writable()
   sweep
+}
+
+// A rename may need space, which a full disk hasn't got until something has been deleted. It also
+// can't leave a folder that has its own quota. The checks before each change work without it.
+fn calls_for_work_in_place(rename_failure: FsError) -> Bool {
+  rename_failure is :full | :cross_device | :unsupported
 }
 
 // Makes sure that no job holds the tree's lock, or fails with a Skip. A missing lock file is
@@ -153,11 +164,20 @@ fn Sweep.clear(edit self, name: [u8]) {
   {
     details = @custody.here().examine(name) else return
     @remove_and_count(name, details) catch :not_empty {
-      if @budget.admits(details.changed) { @hoisted.push(@custody.hoist(name)) }
+      if @budget.admits(details.changed) { @hoist_or_empty(name) }
     }
   } catch reason {
     @note(name, reason)
   }
+}
+
+fn Sweep.hoist_or_empty(edit self, take name: List<u8>) {
+  @custody.hoist(edit name) catch reason {
+    if not calls_for_work_in_place(reason) or @custody.depth() >= max_depth_in_place { fail reason }
+    return @empty_folder(name)
+  }
+
+  @hoisted.push(name)
 }
 
 // Clears all that's in a folder of the current one, and removes it.

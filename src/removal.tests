@@ -1,6 +1,6 @@
 import file_details
 import io
-import system { Disk, FakeDisk, Fs }
+import system { Disk, FakeDisk, Fs, OpenFile }
 import unix { FileControl, FileInfo }
 import ./fixtures { Digger, make_chain, make_file, mode_of, open_folder }
 import ./measure
@@ -90,4 +90,62 @@ test "a removal that fails once is tried again" {
   make_chain("root/job", 3, _ => {})
   FileControl.remove_in.answer_next(:failed(each(:other, :busy, :not_empty)))
   expect remove_job() == Removal { outcome: :removed, bytes: 4 * folder_bytes }
+}
+
+// Every rename fails until `removals` things have been removed.
+type FullDisk { removals: Int }
+
+FullDisk is FileControl {
+  fn rename_new_in(
+    self,
+    from_folder: OpenFile,
+    from: [u8],
+    to_folder: OpenFile,
+    to: [u8],
+  ) -> FileControl.rename_new_in {
+    if @removals > 0 { return :failed(:full) }
+    FileControl.rename_new_in(from_folder, from, to_folder, to)
+  }
+
+  fn remove_in(edit self, folder: OpenFile, name: [u8]) -> FileControl.remove_in {
+    result = FileControl.remove_in(folder, name)
+    if result is :done { @removals -= 1 }
+    result
+  }
+
+  forward reopen,
+    check_write_access_in,
+    open_append,
+    append,
+    set_crash_log,
+    set_crash_file,
+    make_pipe_in,
+    remove_folder_in,
+    swap_in,
+    link_in,
+    symlink_in,
+    any_link_in,
+    chmod_in,
+    chown_in,
+    set_times_in,
+    flock,
+    sync_filesystem,
+    send_to_drive,
+    set_attribute,
+    clone_file
+}
+
+test "a tree is removed from a disk that's too full for a rename" {
+  make_chain("root/job", 10, folder => folder.save("file", "x", durable: false))
+  file_details.chmod("root/job/d/d", 0o555)
+  with FileControl = FullDisk { removals: each(1, 5, 999) } {
+    expect remove_job() == Removal { outcome: :removed, bytes: 11 * folder_bytes + 10 * block }
+  }
+}
+
+test "a deep tree that can't be renamed at all is reported as stuck" {
+  make_chain("root/job", 70, _ => {})
+  with FileControl = FullDisk { removals: 999 } {
+    expect remove_job().outcome is :unfinished(:stuck(_, :full), _)
+  }
 }
