@@ -1,6 +1,7 @@
 // These tests run the real main on a simulated machine.
 import file_details
 import io
+import sim
 import server/scenarios { CommandResult, main_host, run_command }
 import ./fixtures { make_file, set_modified }
 
@@ -123,5 +124,40 @@ test "a run that can't start exits with 2" with scenarios {
       exit_code: 2,
       stderr: "scratch-cleaner: another run has locked the root\n",
     }
+  })
+}
+
+test "what an earlier run left goes first, however fresh it looks" with scenarios {
+  with_three_jobs(() => {
+    io.make_folders("root/.cleaning-0123456789abcdef")
+    result = run_command("root --free 1 --min-age 1h")
+    expect result.stdout.lines()[0]
+      == `removed ".cleaning-0123456789abcdef": 4.0 KiB, left by an earlier run`
+    expect io.list_names("root") == ["mid", "new", "old"]
+  })
+}
+
+// More than any run in these tests makes.
+const max_operations = 150
+
+test "a run that's killed leaves the job whole or gone, and the next finishes" with scenarios {
+  scenarios.run(main, autostart: false, () => {
+    io.make_folders("root/job/a/b")
+    make_file("root/job/a/b/file", 1)
+    make_file("root/job/file", 1)
+    operation = each(1..=max_operations)
+    (_, killed) = sim.pause_at_file_operation(
+      operation,
+      1m,
+      () => run_command("root --free 1G"),
+      process => sim.kill(process),
+    )
+    if operation == max_operations { expect killed is none }
+    if io.exists("root/job") {
+      expect io.exists("root/job/a/b/file") and io.exists("root/job/file")
+    }
+
+    expect run_command("root --free 1G").exit_code == 1
+    expect io.list_names("root") == []
   })
 }

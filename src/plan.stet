@@ -16,17 +16,27 @@ pub data Tree {
   top: FileKey,
   last_used: FileTime,
   usage: Usage,
+  is_leftover: Bool = false,         // An earlier run began to remove it.
   is_partly_measured: Bool = false,  // It may hold more than `usage` says.
 }
 
+// Leftovers are of no use to any job, and their removal has made them look fresh, so they go first.
 // Ties go by name, so that a dry run and a real run agree.
 pub fn stalest_first(trees: [Tree]) -> List<Tree> {
   claim is_permutation(result, trees)
   claim every later in 0..result.size {
-    every earlier in 0..later { result[earlier].last_used <= result[later].last_used }
+    every earlier in 0..later { may_go_before(result[earlier], result[later]) }
   }
 
-  trees.sorted_by(tree => (tree.last_used, tree.name[..]))
+  trees.sorted_by(tree => (not tree.is_leftover, tree.last_used, tree.name[..]))
+}
+
+spec fn may_go_before(first: Tree, second: Tree) -> Bool {
+  if first.is_leftover == second.is_leftover {
+    first.last_used <= second.last_used
+  } else {
+    first.is_leftover
+  }
 }
 
 // Returns the space that would come back with each tree, if they were removed in this order. It

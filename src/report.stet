@@ -53,6 +53,7 @@ fn quoted(name: [u8]) -> Text { "{quoted_line(system.decode_file_name(name))}" }
 fn size(bytes: Int) -> Text { printf.format_size(bytes, :binary) }
 
 fn last_use(tree: Tree) -> Text {
+  if tree.is_leftover { return "left by an earlier run" }
   moment = system.FileTime.from_seconds(tree.last_used.seconds).moment()
   "last used {time.date(moment)} {time.time_of_day(moment)} UTC"
 }

@@ -1,5 +1,6 @@
 // Finds the trees in the root that may be removed, and measures them.
 import system { FsError }
+import ./custody
 import ./folders { Folder }
 import ./locks
 import ./measure
@@ -54,8 +55,12 @@ fn inspect(root: Folder, name: [u8], policy: Policy) -> Tree {
   // The lock is released at once, so that measuring doesn't hold up a job.
   if is_locked(top, policy.lock_name) { fail Skip.locked }
 
-  tree = measure.tree(name, top) catch reason { fail Skip.of(reason) }
-  if is_too_fresh(tree, policy.min_age, Clock.now()) { fail Skip.too_fresh }
+  var tree = measure.tree(name, top) catch reason { fail Skip.of(reason) }
+  tree.is_leftover = custody.is_private_name(name)
+  if not tree.is_leftover and is_too_fresh(tree, policy.min_age, Clock.now()) {
+    fail Skip.too_fresh
+  }
+
   tree
 }
 
