@@ -10,7 +10,7 @@ import ./survey { Policy, Skip }
 pub data Summary { bytes: Size = 0, has_trouble: Bool = false }
 
 // Says what a real run would remove.
-pub fn preview(root: Folder, goal: Size, policy: Policy) -> Summary {
+pub fn preview(root: Folder, goal: Int, policy: Policy) -> Summary {
   var summary = Summary {}
   trees = find_trees(root, policy, edit summary)
   for at, bytes in plan.estimate(trees, goal) {
@@ -24,7 +24,7 @@ pub fn preview(root: Folder, goal: Size, policy: Policy) -> Summary {
 
 // Goes by the space that each removal gave back, and not by the estimate. So a tree that has been
 // locked or has shrunk since the survey is made up for by the next one.
-pub fn clean(root: Folder, goal: Size, policy: Policy) -> Summary {
+pub fn clean(root: Folder, goal: Int, policy: Policy) -> Summary {
   var summary = Summary {}
   for tree in find_trees(root, policy, edit summary) {
     if summary.bytes >= goal { break }

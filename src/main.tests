@@ -2,6 +2,7 @@
 import file_details
 import io
 import sim
+import system
 import server/scenarios { CommandResult, main_host, run_command }
 import ./fixtures { make_file, set_modified }
 
@@ -61,6 +62,14 @@ test "a real run removes the stalest trees, and stops at the goal" with scenario
 
     expect run_command("root --free 48K") == CommandResult { stdout }
     expect io.list_names("root") == ["new"] and io.list_names("root/new") == ["file"]
+  })
+}
+
+test "a goal that no disk could meet is a shortfall like any other" with scenarios {
+  with_three_jobs(() => {
+    expect run_command("root --free 9223372036854775807 -n").exit_code == 1
+    expect run_command("root --free 94967296G").exit_code == 1
+    expect io.list_names("root") == []
   })
 }
 
@@ -137,27 +146,162 @@ test "what an earlier run left goes first, however fresh it looks" with scenario
   })
 }
 
-// More than any run in these tests makes.
-const max_operations = 150
+// More file operations than any run that's interrupted here makes.
+const max_operations = 170
 
-test "a run that's killed leaves the job whole or gone, and the next finishes" with scenarios {
+// Runs the cleaner on one job, and calls `interrupt` before each of its file operations in turn.
+// `check` gets what that returned, once the cleaner has ended.
+fn interrupt_each_operation<T: Owned>(
+  interrupt: concurrent fn(Int) -> T,
+  check: fn(T, CommandResult),
+) {
   scenarios.run(main, autostart: false, () => {
-    io.make_folders("root/job/a/b")
-    make_file("root/job/a/b/file", 1)
-    make_file("root/job/file", 1)
+    for top in ["root/job", "outside"] {
+      folder = io.Folder.open_or_create(system.any_path(top))
+      folder.make_folders("a/b")
+      for file in ["file", "a/file", "a/b/file"] { folder.save(file, "x") }
+      for (name, mode) in [("a/b", 0), ("a", 0o555)] {
+        file_details.set_metadata(folder, name, mode: mode)
+      }
+    }
+
     operation = each(1..=max_operations)
-    (_, killed) = sim.pause_at_file_operation(
+    (result, interruption) = sim.pause_at_file_operation(
       operation,
       1m,
       () => run_command("root --free 1G"),
-      process => sim.kill(process),
+      process => interrupt(process),
     )
-    if operation == max_operations { expect killed is none }
-    if io.exists("root/job") {
-      expect io.exists("root/job/a/b/file") and io.exists("root/job/file")
+
+    if operation == max_operations { expect interruption is none }
+    if interruption is some(value) { check(value, result) }
+  })
+}
+
+// Lets the test read and move anything. The cleaner has only an owner's rights.
+fn as_root<T: Owned>(f: fn() -> T fails io.Error) -> T {
+  main_host().edit_disk(disk => { disk.ignores_modes = true })
+  result = f()
+  main_host().edit_disk(disk => { disk.ignores_modes = false })
+  result
+}
+
+// The path and mode of a folder and of everything in it.
+fn snapshot(top: Path) -> List<Text> {
+  as_root(() => {
+    folder = io.Folder.open_to_read(top)
+    var found: List<Text> = ["{file_details.metadata_of(folder).mode}"]
+    for entry in folder.walk("", _ => true) {
+      found.push("{entry.name} {file_details.metadata_in(folder, entry.name)?.mode else -1}")
     }
 
-    expect run_command("root --free 1G").exit_code == 1
-    expect io.list_names("root") == []
+    found
   })
+}
+
+fn is_job_whole() -> Bool {
+  as_root(
+    () => ["file", "a/file", "a/b/file"].all(file => io.exists(system.any_path("root/job/{file}")))
+  )
+}
+
+fn last_name(path: Str) -> Str { path.cut_last('/').1 else path }
+
+// Moves a folder whose name starts with `prefix` to `destination`, from wherever it is in the root
+// by now, and leaves a link to `target` in its place.
+fn swap_for_link(prefix: Str, destination: Path, target: Path) {
+  as_root(() => {
+    entries = io.walk("root", _ => true)
+    if entries.last_where(
+      entry => entry.stat.kind is :folder and last_name(entry.name).starts_with(prefix)
+    ) is some(victim) {
+      path = system.any_path("root/{victim.name}")
+      io.rename(path, destination)
+      file_details.make_symlink(target, path)
+    }
+  })
+}
+
+test "a link that takes any folder's place, at any moment, isn't followed" with scenarios {
+  victim = each("job", "a", "b", ".cleaning-")
+  interrupt_each_operation(
+    _ => {
+      swap_for_link(victim, "root/aside", "/here/outside")
+      snapshot("outside")
+    },
+    (before, _) => { expect snapshot("outside") == before },
+  )
+}
+
+test "a folder that a job moves out of the root, at any moment, loses nothing" with scenarios {
+  victim = each("job", "a", "b")
+  interrupt_each_operation(
+    _ => {
+      swap_for_link(victim, "outside/moved", "/here/outside/moved")
+      snapshot("outside")
+    },
+    (before, _) => {
+      // The cleaner may have been about to make the lock file.
+      expect snapshot("outside").filter(line => not line.starts_with("moved/.lock "))
+        == before.filter(line => not line.starts_with("moved/.lock "))
+    },
+  )
+}
+
+test "a job that gets its lock, at any moment, keeps its tree" with scenarios {
+  interrupt_each_operation(
+    _ => some(io.lock("root/job/.lock", wait: 0s)) catch io.Error { reason: :busy | :missing, .. } {
+      none
+    },
+    (lock, result) => if lock is not none {
+      expect is_job_whole() and result.stdout.starts_with(`skipped "job": its lock is held`)
+    },
+  )
+}
+
+test "a new job that takes the tree's name, at any moment, keeps its tree" with scenarios {
+  interrupt_each_operation(
+    _ => {
+      if io.exists("root/job") { io.rename("root/job", "outside/old job") }
+      io.make_folders("root/job")
+      make_file("root/job/new work", 1)
+      io.lock("root/job/.lock")
+    },
+    (_, _) => { expect io.exists("root/job/new work") },
+  )
+}
+
+test "a tree that's made again is reported as unfinished" with scenarios {
+  interrupt_each_operation(
+    _ => {
+      is_being_removed = io.list_names("root").any(name => name.starts_with(".cleaning-"))
+      io.make_folders("root/job")
+      is_being_removed
+    },
+    (was_being_removed, result) => if was_being_removed {
+      expect result.stdout.starts_with(`unfinished "job"`)
+        and result.stdout.contains("made it again")
+    },
+  )
+}
+
+test "of two runs at once, only one works on the root" with scenarios {
+  interrupt_each_operation(
+    _ => run_command("root --free 1G"),
+    (second, first) => {
+      expect [first, second].count(result => result.stdout.starts_with(`removed "job"`)) == 1
+      expect io.list_names("root") == []
+    },
+  )
+}
+
+test "a run that's killed leaves the job whole or gone, and the next finishes" with scenarios {
+  interrupt_each_operation(
+    process => sim.kill(process),
+    (_, _) => {
+      if io.exists("root/job") { expect is_job_whole() }
+      expect run_command("root --free 1G").exit_code == 1
+      expect io.list_names("root") == []
+    },
+  )
 }

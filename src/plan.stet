@@ -41,7 +41,7 @@ spec fn may_go_before(first: Tree, second: Tree) -> Bool {
 
 // Returns the space that would come back with each tree, if they were removed in this order. It
 // stops at the first tree that meets the goal.
-pub fn estimate(trees: [Tree], goal: Size) -> List<Size> {
+pub fn estimate(trees: [Tree], goal: Int) -> List<Size> {
   claim result.size <= trees.size
   claim every count in 0..=result.size { result[..count].sum() == space_from(trees[..count]) }
 
