@@ -305,3 +305,64 @@ test "a run that's killed leaves the job whole or gone, and the next finishes" w
     },
   )
 }
+
+// With so few jobs and days, files are often shared between jobs and ages are often tied.
+type Job = a | b | c
+type Place = inside(Job) | outside
+type Day = Int where 1 <= it <= 3
+type Pages = Int where 0 <= it <= 3
+type Places = List<Place> where 1 <= it.size <= 3
+data ModelFile { pages: Pages, names: Places }
+type ModelFiles = List<ModelFile> where it.size <= 6
+
+// The space that removing these jobs frees: a page for each folder, and the files that only they
+// have.
+fn model_space(files: [ModelFile], removed: [Job]) -> Int {
+  gone = files.filter(file => file.names.all(place => place is :inside(job) and removed.has(job)))
+  4096 * (removed.size + gone.sum(file => file.pages))
+}
+
+test "the estimate and the removal match a simple model" (
+  files: ModelFiles,
+  days: [Day; 3],
+  locked: Job?,
+  goal_pages: u8,
+) with scenarios {
+  goal = Int(goal_pages % 12) * 4096
+  var chosen = List<Job>()
+  for job in Job.all.sorted_by(each_job => days[Int(each_job)]) {
+    if locked != job and model_space(files, chosen) < goal { chosen.push(job) }
+  }
+
+  space = model_space(files, chosen)
+  scenarios.run(main, autostart: false, () => {
+    io.make_folders("outside")
+    for job in Job.all { io.make_folders("root/{job.name}") }
+    for number, file in files {
+      make_file("original", file.pages * 4096)
+      for at, place in file.names {
+        folder: Path = if place is :inside(job) { "root/{job.name}" } else { "outside" }
+        file_details.make_hard_link("original", "{folder}/file {number} {at}")
+      }
+
+      io.remove("original")
+    }
+
+    _lock = locked.map(job => hold_lock("root/{job.name}/.lock"))
+
+    // A file's date is shared by all its names, so only the folders tell the jobs apart.
+    for job in Job.all {
+      set_day(job.name, 0)
+      set_modified("root/{job.name}", Moment.epoch() + 24h * days[Int(job)])
+    }
+
+    for flag in ["--dry-run", ""] {
+      result = run_command("root --free {goal} {flag}")
+      expect result.exit_code == if space < goal { 1 } else { 0 }
+      expect result.stdout.contains("({space} bytes)")
+    }
+
+    expect io.list_names("root")
+      == Job.all.filter(job => not chosen.has(job)).map(job => "{job.name}")
+  })
+}
