@@ -1,10 +1,10 @@
 import file_details
 import io
 import system { Disk, FakeDisk, Fs }
-import unix { FileControl, FileInfo }
+import unix { FakeProcess, FileControl, FileInfo, Process }
 import ./fixtures { Digger, make_chain, make_file, open_folder, set_modified }
 
-with Fs, Disk, FileInfo, FileControl = FakeDisk.new()
+with Fs, Disk, FileInfo, FileControl = FakeDisk.new(), Process = FakeProcess.new()
 
 fn measure_job() -> Tree { tree("job", open_folder("job")) }
 

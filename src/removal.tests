@@ -1,11 +1,11 @@
 import file_details
 import io
 import system { Disk, FakeDisk, Fs, OpenFile }
-import unix { FileControl, FileInfo }
+import unix { FakeProcess, FileControl, FileInfo, Process }
 import ./fixtures { Digger, make_chain, make_file, mode_of, open_folder }
 import ./measure
 
-with Fs, Disk, FileInfo, FileControl = FakeDisk.new()
+with Fs, Disk, FileInfo, FileControl = FakeDisk.new(), Process = FakeProcess.new()
 
 // What a folder and a short file or link take on the fake disk.
 const folder_bytes = 4096

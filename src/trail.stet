@@ -3,11 +3,15 @@
 // A folder that had to be closed is reopened by name from the nearest open one above it. Going up
 // by ".." would be cheaper, but leads out of the tree if a folder has been moved.
 import system { FsError }
+import unix { Process }
 import ./folders { Folder }
 import ./plan { FileKey }
 
-// More would hardly be faster. The trail makes do with fewer if the system allows fewer.
+// More would hardly be faster.
 const usual_capacity = 32
+
+// The standard streams, the root, two for the runtime and two to spare.
+const other_descriptors = 8
 
 // The top, the current folder and the one that's being opened.
 const least_capacity = 3
@@ -20,7 +24,13 @@ type OpenLevel { depth: Size, folder: Folder }
 pub type Trail { steps: List<Step>, open: List<OpenLevel>, capacity: Int }
 
 pub fn Trail.new(take top: Folder) -> Trail {
-  Trail { steps: [], open: [OpenLevel { depth: 0, folder: top }], capacity: usual_capacity }
+  Trail { steps: [], open: [OpenLevel { depth: 0, folder: top }], capacity: first_capacity() }
+}
+
+// This can't know of descriptors that were inherited, so `open_next` lowers it if they run out.
+fn first_capacity() -> Int {
+  :ok(limit, _) = Process.resource_limit(:files) else return usual_capacity
+  (limit - other_descriptors).clamp(least_capacity, usual_capacity)
 }
 
 // The folder that was just entered. After `leave`, it may be one above the current folder.

@@ -1,10 +1,10 @@
 import file_details
 import io
 import system { Disk, FakeDisk, Fs }
-import unix { FileControl, FileInfo }
+import unix { FakeProcess, FileControl, FileInfo, Process }
 import ./fixtures { make_chain, open_folder }
 
-with Fs, Disk, FileInfo, FileControl = FakeDisk.new()
+with Fs, Disk, FileInfo, FileControl = FakeDisk.new(), Process = FakeProcess.new()
 
 // Returns a trail at the bottom of a chain that has a folder named "side" at each level.
 fn trail_at_depth(depth: Int) -> Trail {
@@ -26,6 +26,13 @@ test "coming back up a deep tree takes few descriptors and few opens" {
   }
 
   expect Disk.open.calls.size - opens_before < 4 * depth
+}
+
+test "the trail stays under the limit on open files" {
+  Process.limits[:files] = (12, 12)
+  var trail = trail_at_depth(20)
+  trail.enter("side")
+  expect Fs.open_count() == 4
 }
 
 test "the trail closes folders when the system runs out of descriptors" {
