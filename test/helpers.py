@@ -1,0 +1,40 @@
+"""What the scripts share. Each starts in an empty folder, with the built program in $PROGRAM."""
+import os
+import shutil
+import subprocess
+
+# Root ignores modes, so it gives up that power for the run, and is then refused as any owner is.
+AS_OWNER = []
+if os.geteuid() == 0 and shutil.which("setpriv"):
+    AS_OWNER = ["setpriv", "--bounding-set=-dac_override,-dac_read_search,-fowner"]
+
+
+def clean(*arguments, prefix=()):
+    """Runs the cleaner on ./root, and returns its exit code and the lines that it printed."""
+    command = [*prefix, *AS_OWNER, os.environ["PROGRAM"], "root", *arguments]
+    done = subprocess.run(command, capture_output=True, text=True, timeout=240)
+    assert done.stderr == "", done.stderr
+    return done.returncode, done.stdout.splitlines()
+
+
+def total_bytes(lines):
+    return int(lines[-1].split("(")[1].split()[0])
+
+
+def write(path, size=1, dir_fd=None):
+    file = os.open(path, os.O_WRONLY | os.O_CREAT, 0o644, dir_fd=dir_fd)
+    os.write(file, os.urandom(size))
+    os.close(file)
+
+
+def make_job(name, day):
+    """Makes a job with a lock file and 64 KiB of output, last used on that day of 1970."""
+    os.makedirs(f"root/{name}")
+    write(f"root/{name}/.lock", 0)
+    write(f"root/{name}/output", 65536)
+    set_day(name, day)
+
+
+def set_day(name, day):
+    for inner in ["", *os.listdir(f"root/{name}")]:
+        os.utime(f"root/{name}/{inner}", (0, day * 86400), follow_symlinks=False)

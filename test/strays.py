@@ -1,0 +1,99 @@
+#!/usr/bin/env python3
+"""Real processes swap folders for links and refill a tree while it's being removed."""
+import contextlib
+import ctypes
+import multiprocessing
+import os
+import sys
+import time
+
+sys.dont_write_bytecode = True
+from helpers import clean, write
+
+RENAME_EXCHANGE = 2
+libc = ctypes.CDLL(None)
+processes = multiprocessing.get_context("fork")
+
+
+@contextlib.contextmanager
+def strays(count, step):
+    """Keeps calling step in each of `count` processes that are in root/job, for a minute at most."""
+    def repeat():
+        os.chdir("root/job")
+        started.wait()
+        deadline = time.monotonic() + 60
+        while time.monotonic() < deadline:
+            with contextlib.suppress(OSError):
+                step()
+
+    started = processes.Barrier(count + 1)
+    children = [processes.Process(target=repeat, daemon=True) for _ in range(count)]
+    for child in children:
+        child.start()
+    try:
+        started.wait()
+        yield
+    finally:
+        for child in children:
+            child.kill()
+            child.join()
+
+
+def snapshot(top):
+    paths = [f"{parent}/{name}" for parent, _, files in os.walk(top) for name in ["", *files]]
+    return sorted((path, os.lstat(path).st_mode) for path in paths)
+
+
+def swap_each_name():
+    """Swaps every name in the tree's top with the next, including the cleaner's own names."""
+    names = [name for name in os.listdir(b".") if name != b".lock"]
+    top = os.open(".", os.O_RDONLY)
+    for first, second in zip(names, names[1:]):
+        libc.renameat2(top, first, top, second, RENAME_EXCHANGE)
+    os.close(top)
+
+
+def finish():
+    code, lines = clean("--free", "1P")
+    assert code == 1 and os.listdir("root") == [], lines
+
+
+os.makedirs("outside/inner")
+write("outside/inner/file")
+os.chmod("outside/inner", 0o500)
+os.chmod("outside", 0o500)
+before = snapshot("outside")
+for _ in range(12):
+    for number in range(40):
+        os.makedirs(f"root/job/{number}/inner")
+        write(f"root/job/{number}/inner/file")
+        os.chmod(f"root/job/{number}", [0o755, 0o555, 0o000][number % 3])
+        os.symlink(os.path.abspath("outside"), f"root/job/link {number}")
+    with strays(2, swap_each_name):
+        clean("--free", "1P")
+    finish()
+    assert snapshot("outside") == before
+os.chmod("outside", 0o700)
+os.chmod("outside/inner", 0o700)
+
+
+def refill():
+    name = os.urandom(1).hex()
+    os.makedirs(name, exist_ok=True)
+    write(f"{name}/file")
+
+
+# The cleaner may get in between two writes, but it mustn't say so unless the tree is really gone.
+for _ in range(2):
+    os.makedirs("root/job")
+    with strays(6, refill):
+        time.sleep(0.2)
+        code, lines = clean("--free", "1")
+        left = os.listdir("root")
+    print(lines[0])
+    if left:
+        assert code == 3 and lines[0].startswith('unfinished "job"'), lines
+        assert lines[0].endswith(f'it keeps refilling; the rest is in "{left[0]}"'), lines
+    else:
+        assert code == 0 and lines[0].startswith('removed "job"'), lines
+    finish()
