@@ -96,7 +96,7 @@ fn Sweep.hold_lock(edit self) {
   {
     if @has_lock() { return }
     if @custody.top().examine(@lock_name) is none {
-      @custody.create(@lock_name) catch _ {}
+      @custody.create(@lock_name) catch :exists | :full | :denied | :changed {}
     }
 
     @lock = match locks.try_lock(@custody.top(), @lock_name) {

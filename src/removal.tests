@@ -54,6 +54,16 @@ test "a tree that was locked after it was measured is left as it is" {
   expect io.list_names("root/job") == [".lock", "a"]
 }
 
+test "a tree is left as it is if its lock file can't be made, unless the disk is full" {
+  io.make_folders("root/job/a")
+  (root, tree) = (open_folder("root"), measure_job())
+  reason = each(FsError.other, :too_many, :full)
+  Disk.open.answer_next(Disk.open(root.handle.entry("job"), :read, :private))
+  Disk.open.answer_next(:failed(reason))
+  outcome = remove(root, tree, ".lock").outcome
+  expect outcome == if reason is :full { :removed } else { :skipped(:unknown_lock(reason)) }
+}
+
 test "a mount that appears after the tree was measured isn't entered" {
   io.make_folders("root/job/mount")
   make_file("root/job/mount/file", 1)
