@@ -1,5 +1,5 @@
 // One run of the cleaner: it surveys the root, goes through the stalest trees and reports on each.
-import system { Stdout }
+import system { Disk, Stdout }
 import ./folders { Folder }
 import ./plan { Tree }
 import ./removal
@@ -11,6 +11,9 @@ pub data Summary { bytes: Size = 0, has_trouble: Bool = false }
 
 // Says what a real run would remove.
 pub fn preview(root: Folder, goal: Int, policy: Policy) -> Summary {
+  // It opens nothing by a path, and creates nothing.
+  claim before Disk.open(at, mode, _) { at is :below(_, _) and mode is :read | :write }
+
   var summary = Summary {}
   trees = find_trees(root, policy, edit summary)
   for at, bytes in plan.estimate(trees, goal) {
@@ -22,18 +25,36 @@ pub fn preview(root: Folder, goal: Int, policy: Policy) -> Summary {
   summary
 }
 
-// Goes by the space that each removal gave back, and not by the estimate. So a tree that has been
-// locked or has shrunk since the survey is made up for by the next one.
 pub fn clean(root: Folder, goal: Int, policy: Policy) -> Summary {
-  var summary = Summary {}
-  for tree in find_trees(root, policy, edit summary) {
-    if summary.bytes >= goal { break }
-    summary.record(tree, removal.remove(root, tree, policy.lock_name))
-  }
+  // It opens nothing by a path.
+  claim before Disk.open(at, _, _) { at is :below(_, _) }
 
+  var summary = Summary {}
+  trees = find_trees(root, policy, edit summary)
+  summary.remove_in_order(root, trees, goal, policy.lock_name)
   say(report.total("freed", summary.bytes, goal))
   summary
 }
+
+// Goes by the space that each removal gave back, and not by the estimate. So a tree that has been
+// locked or has shrunk since the survey is made up for by the next one.
+fn Summary.remove_in_order(edit self, root: Folder, trees: [Tree], goal: Int, lock_name: [u8]) {
+  claim before removal.remove(_, tree, _, _) {
+    trees.get(removal.remove.calls.size) == tree and old @bytes + bytes_freed() < goal
+  }
+
+  claim @bytes == old @bytes + bytes_freed()
+  claim @bytes >= goal or removal.remove.calls.size == trees.size
+
+  for at, tree in trees {
+    invariant removal.remove.calls.size == at and @bytes == old @bytes + bytes_freed()
+
+    if @bytes >= goal { break }
+    @record(tree, removal.remove(root, tree, lock_name))
+  }
+}
+
+spec fn bytes_freed() -> Int { removal.remove.calls.sum(call => call.result?.bytes else 0) }
 
 fn Summary.record(edit self, tree: Tree, done: removal.Removal) {
   @bytes += done.bytes

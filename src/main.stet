@@ -2,9 +2,10 @@
 import cli
 import io
 import settings
-import system { FsError }
-import unix { FileInfo }
+import system { Disk, FsError }
+import unix { FileControl, FileInfo }
 import ./cleaner { Summary }
+import ./custody { Custody }
 import ./folders { Folder }
 import ./locks
 import ./survey { Policy }
@@ -29,6 +30,30 @@ type Refusal = whole_machine | other_cleaner
 
 const program = "scratch-cleaner"
 
+// These are the only calls that can change the disk.
+claim never uses files except [
+  files.read,
+  io.Folder.open_to_edit,
+  Disk.open,
+  Disk.lock,
+  FileControl.flock,
+  FileControl.remove_in,
+  FileControl.remove_folder_in,
+  FileControl.rename_new_in,
+  FileControl.chmod_in,
+]
+
+// Each removal and each change of mode has its own check that the folder is still in the root.
+claim before FileControl.remove_in(_, _) inside Custody.remove { Custody.is_in_place returned true }
+
+claim before FileControl.remove_folder_in(_, _) inside Custody.remove_top {
+  Custody.is_in_place returned true
+}
+
+claim before FileControl.chmod_in(_, _, _) inside Custody.grant_rights {
+  Custody.is_in_place returned true
+}
+
 fn main() -> u8 {
   options = cli.read<Options>(program) catch e { return cli.report(e) }
   goal = settings.SizeBase.binary.parse_size(options.free)
@@ -47,6 +72,14 @@ fn main() -> u8 {
 }
 
 fn run(options: Options, goal: Int) -> Summary {
+  claim if options.dry_run {
+    FileControl.remove_in never called
+      and FileControl.remove_folder_in never called
+      and FileControl.rename_new_in never called
+      and FileControl.chmod_in never called
+      and Custody.create never called
+  }
+
   root = open_root(options.root.path())
   policy = Policy { lock_name: system.raw_name_bytes(options.lock_name), min_age: options.min_age }
   if options.dry_run { return cleaner.preview(root, goal, policy) }

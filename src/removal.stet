@@ -1,7 +1,7 @@
 // Removes one tree while holding its lock, and counts the space that comes back.
 import system { FsError, OpenFile }
 import tasks
-import unix { Metadata }
+import unix { FileControl, Metadata }
 import ./allowance { Allowance, usual_new_folders }
 import ./custody { Custody }
 import ./folders { Folder }
@@ -46,6 +46,15 @@ pub fn remove(
   lock_name: [u8],
   new_folders: Size = usual_new_folders,
 ) -> Removal {
+  claim before FileControl.remove_in(_, _) { last Sweep.hold_lock returned _ }
+  claim before FileControl.remove_folder_in(_, _) { last Sweep.hold_lock returned _ }
+  claim before FileControl.rename_new_in(_, _, _, _) { last Sweep.hold_lock returned _ }
+  claim before FileControl.chmod_in(_, _, _) { last Sweep.hold_lock returned _ }
+  claim if result.outcome is :removed { FileControl.remove_folder_in returned :done }
+  claim if result.outcome is :skipped(_) {
+    FileControl.remove_in never called and FileControl.chmod_in never called
+  }
+
   budget = Allowance.new(Clock.now(), new_folders)
   var sweep = begin(root, tree, lock_name, budget) catch why {
     return Removal { outcome: :skipped(why) }
@@ -93,6 +102,12 @@ fn calls_for_work_in_place(rename_failure: FsError) -> Bool {
 // created, or a job could make and lock one unseen. That can't be done on a full disk or in a
 // read-only folder, but then a job can't do it either.
 fn Sweep.hold_lock(edit self) {
+  claim if succeeds {
+    (old @lock is not none and Sweep.has_lock returned true)
+      or (locks.try_lock returned :taken(_) and @lock is not none)
+      or locks.try_lock returned :no_lock_file
+  }
+
   {
     if @has_lock() { return }
     if @custody.top().examine(@lock_name) is none {
