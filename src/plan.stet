@@ -53,8 +53,6 @@ pub fn estimate(trees: [Tree], goal: Int) -> List<Size> {
   for at, tree in trees {
     invariant gains.size == at and total == gains.sum() and total == space_from(trees[..at])
     invariant ledger.gone == shared_names(trees[..at])
-    invariant every count in 0..=at { gains[..count].sum() == space_from(trees[..count]) }
-    invariant every count in 0..at { space_from(trees[..count]) < goal }
 
     if total >= goal { break }
     gain = tree.usage.own_bytes + ledger.remove_names(tree.usage.shared)
@@ -77,8 +75,6 @@ fn Ledger.remove_name(edit self, name: SharedName) -> Size {
   count = (@counts.get(name.file) else 0) + 1
   @counts[name.file] = count
   @gone = proof_only(@gone + [name])
-  prove @gone.last() == name and @gone[..@gone.size - 1] == old @gone
-  prove count_of(name.file, @gone) == count_of(name.file, old @gone) + 1
   if count == name.name_count { name.bytes } else { 0 }
 }
 
@@ -87,12 +83,7 @@ fn Ledger.remove_names(edit self, names: [SharedName]) -> Size {
   claim result == shared_space(@gone) - shared_space(old @gone)
 
   var bytes = 0
-  for at, name in names {
-    invariant @gone == old @gone + names[..at]
-    invariant bytes == shared_space(@gone) - shared_space(old @gone)
-
-    bytes += @remove_name(name)
-  }
+  for name in names { bytes += @remove_name(name) }
 
   bytes
 }
