@@ -19,3 +19,28 @@
 6. No tree is too deep, too read-only or too oddly named to remove.
 7. The run ends even if a tree keeps refilling, and a tree that's still there is never reported as
    removed.
+
+## Other rules
+- Files and symbolic links directly in the root are left alone, and so is `lost+found`.
+- The root can't be `/`. It may be named through a link.
+- One run at a time may use a root, dry or not. A second exits with 2.
+- Trees of the same age go in order of name. A stale tree goes in its turn even if it frees little.
+- A modification time that's later than the file's last change counts as that change, so a date in
+  the future doesn't protect a tree. Reading a file doesn't make its tree fresher.
+- A tree's age is from when it was measured. Only its lock is checked again before it's removed.
+- The survey takes each lock for an instant, so a job that tries its lock without waiting may be
+  refused then. A job that waits for the lock during a removal gets it when its tree has gone.
+- A tree with no lock file is given one while it's being removed.
+- A tree is skipped if it has a mount or a btrfs subvolume in it.
+- A tree is skipped, as one that couldn't be checked, if its top folder or lock file can't be read,
+  or if its lock file isn't a regular file.
+- Measuring changes no mode, so without root it leaves out folders that can't be read. The dry run
+  then says "at least". Removal gives their owner the rights that it needs.
+- A measurement or an attempt at removal enters at most 10,000 folders that were made or changed
+  after the work began. The pauses between attempts are 50, 100, 200 and 400 ms.
+- An unfinished tree stays under its `.cleaning-` name, with its folders rearranged, and the run goes
+  on to the next tree. Any tree with such a name counts as a leftover, and `--min-age` doesn't keep it.
+- If a removed tree's name is back in the root, it's reported as unfinished and left alone, since it
+  may be a new job's.
+- While folders can't be renamed, as on a full disk, removal reaches 64 levels down.
+- Measuring needs a limit of at least 10 open files, and is slow on very deep trees below about 16.
