@@ -218,7 +218,8 @@ fn Sweep.remove_and_count(edit self, name: [u8], details: Metadata) {
 
 // Keeps the first failure that isn't just a sign that another process is changing the tree.
 fn Sweep.note(edit self, name: [u8], reason: FsError) {
-  if @first_failure is none and reason is not :changed | :missing | :not_empty {
+  is_sign_of_change = reason is :changed | :missing | :not_empty | :not_folder | :is_folder
+  if @first_failure is none and not is_sign_of_change {
     @first_failure = Obstacle.stuck(name: name, reason: reason)
   }
 }

@@ -96,6 +96,13 @@ test "a tree that keeps refilling is abandoned after a few attempts" {
   expect 750ms <= Clock.now() - start < 1s
 }
 
+test "a name that keeps changing its kind is reported as refilling, and not as stuck" {
+  io.make_folders("root/job/a")
+  reason = each(FsError.not_folder, :is_folder)
+  for _ in 0..5 { FileControl.remove_in.answer_next(:failed(reason)) }
+  expect remove_job().outcome is :unfinished(:refilling, _)
+}
+
 test "a removal that fails once is tried again" {
   make_chain("root/job", 3, _ => {})
   FileControl.remove_in.answer_next(:failed(each(:other, :busy, :not_empty)))
