@@ -30,9 +30,14 @@ type Refusal = whole_machine | other_cleaner
 
 const program = "scratch-cleaner"
 
-// These are the only calls that can change the disk.
+// These are the only calls that reach the disk.
 claim never uses files except [
-  files.read,
+  FileInfo.stat,
+  FileInfo.stat_of,
+  FileInfo.id_of,
+  FileInfo.read_names,
+  FileInfo.real_path_of,
+  Disk.is_locked,
   io.Folder.open_to_edit,
   Disk.open,
   Disk.lock,
