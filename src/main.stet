@@ -85,6 +85,10 @@ fn run(options: Options, goal: Int) -> Summary {
       and Custody.create never called
   }
 
+  // The survey and the removal both go by the lock file that the operator named.
+  claim before locks.try_lock(_, name) { name == system.raw_name_bytes(options.lock_name) }
+  claim before Custody.create(_, name) { name == system.raw_name_bytes(options.lock_name) }
+
   root = open_root(options.root.path())
   policy = Policy { lock_name: system.raw_name_bytes(options.lock_name), min_age: options.min_age }
   if options.dry_run { return cleaner.preview(root, goal, policy) }

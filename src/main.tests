@@ -154,6 +154,7 @@ const max_operations = 170
 fn interrupt_each_operation<T: Owned>(
   interrupt: concurrent fn(Int) -> T,
   check: fn(T, CommandResult),
+  options: Str = "",
 ) {
   scenarios.run(main, autostart: false, () => {
     for top in ["root/job", "outside"] {
@@ -169,7 +170,7 @@ fn interrupt_each_operation<T: Owned>(
     (result, interruption) = sim.pause_at_file_operation(
       operation,
       1m,
-      () => run_command("root --free 1G"),
+      () => run_command("root --free 1G {options}"),
       process => interrupt(process),
     )
 
@@ -249,13 +250,18 @@ test "a folder that a job moves out of the root, at any moment, loses nothing" w
 }
 
 test "a job that gets its lock, at any moment, keeps its tree" with scenarios {
+  (name, options) = each((".lock", ""), ("busy", "--lock-name busy"))
   interrupt_each_operation(
-    _ => some(io.lock("root/job/.lock", wait: 0s)) catch io.Error { reason: :busy | :missing, .. } {
+    _ => some(io.lock("root/job/{name}", wait: 0s)) catch io.Error {
+      reason: :busy | :missing,
+      ..,
+    } {
       none
     },
     (lock, result) => if lock is not none {
       expect is_job_whole() and result.stdout.starts_with(`skipped "job": its lock is held`)
     },
+    options,
   )
 }
 
