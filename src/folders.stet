@@ -50,7 +50,20 @@ pub fn Folder.examine(self, name: [u8]) -> Metadata? {
 
 // Whether `name` still leads to this very file or folder.
 pub fn Folder.has(self, name: [u8], key: FileKey) -> Bool {
+  claim if succeeds { result == @was_seen_to_have(name, key) }
+
   @examine(name) is some(details) and key_of(details) == key
+}
+
+// Whether the system has said that this name here is that very file or folder, and not a link to
+// it.
+pub spec fn Folder.was_seen_to_have(self, name: [u8], key: FileKey) -> Bool {
+  any FileInfo.stat(at, follows_links) returned :ok(details) {
+    at == @handle.entry(name)
+      and not follows_links
+      and details.device == key.device
+      and details.inode == key.inode
+  }
 }
 
 // Reads every name before the caller acts on any, so that a process which keeps adding names can't
@@ -74,6 +87,8 @@ pub fn details_of(handle: OpenFile) -> Metadata {
 }
 
 pub fn key_of(details: Metadata) -> FileKey {
+  claim result.device == details.device and result.inode == details.inode
+
   FileKey { device: details.device, inode: details.inode }
 }
 

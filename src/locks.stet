@@ -1,6 +1,6 @@
 // Takes a job's lock. Jobs may use flock or fcntl, which Linux keeps apart, so this takes both.
 import system { Disk, FsError, OpenFile }
-import unix { FileControl }
+import unix { FileControl, FileInfo }
 import ./folders { Folder }
 
 // The longest range that can be locked, which stands for the whole file.
@@ -12,6 +12,28 @@ pub type Attempt = taken(OpenFile) | held_elsewhere | no_lock_file
 // Tries the lock without waiting. It fails if it can't tell whether a job holds it, and with
 // :not_file if the name is a link, a folder or anything else but a regular file.
 pub fn try_lock(top: Folder, name: [u8]) -> Attempt {
+  // A lock is only taken if the system granted both kinds, and reported no other holder.
+  claim if succeeds and result is :taken(file) {
+    FileControl.flock(file, :exclusive) returned :done
+      and Disk.lock(file, 0, whole_file, _) returned :done
+      and Disk.is_locked(file, 0, whole_file) returned :unlocked
+  }
+
+  // The locked file still had the name once it was locked.
+  claim if succeeds and result is :taken(file) {
+    any FileInfo.stat_of(examined) returned :ok(details) {
+      examined.id() == file.id()
+        and after Disk.is_locked(_, _, _) returned _ {
+          top.was_seen_to_have(name, folders.key_of(details))
+        }
+    }
+  }
+
+  // No other failure is taken for a missing file.
+  claim if succeeds and result is :no_lock_file {
+    FileInfo.stat(top.handle.entry(name), false) returned :failed(:missing)
+  }
+
   details = top.examine(name) else return :no_lock_file
   if details.kind is not :file { fail FsError.not_file }
 

@@ -6,12 +6,13 @@ import ./fixtures { open_folder }
 
 with Fs, Disk, FileInfo, FileControl = FakeDisk.new()
 
-type Kind = flock | fcntl
+type Kind = flock | fcntl | fcntl_far_past_the_end
 
 fn job_locks(file: io.File, kind: Kind, mode: system.Lock) -> Bool {
   match kind {
     :flock => FileControl.flock(file.handle, mode) is :done
     :fcntl => Disk.lock(file.handle, 100, 1, mode) is :done
+    :fcntl_far_past_the_end => Disk.lock(file.handle, 1 << 60, 1, mode) is :done
   }
 }
 
@@ -52,4 +53,31 @@ test "a lock that can't be checked isn't taken for a free one" {
   file_details.chmod("job/.lock", 0o644)
   Fs.has_flock = false
   expect try_job_lock() fails :unsupported
+}
+
+test "a lock on a file that was replaced after it was opened doesn't count" {
+  io.make_folders("job")
+  io.save("job/.lock", "")
+  top = open_folder("job")
+  opened_too_early = Disk.open(top.handle.entry(".lock"), :write, :private)
+  io.remove("job/.lock")
+  _job = io.lock("job/.lock")
+
+  Disk.open.answer_next(opened_too_early)
+  expect try_lock(top, ".lock") is :held_elsewhere
+}
+
+test "a failure of any call is passed on, and isn't taken for a free lock" {
+  io.make_folders("job")
+  io.save("job/.lock", "")
+  top = open_folder("job")
+  match each(1..=5) {
+    1 => FileInfo.stat.answer_next(:failed(:other))
+    2 => FileControl.flock.answer_next(:failed(:other))
+    3 => Disk.lock.answer_next(:failed(:other))
+    4 => Disk.is_locked.answer_next(:failed(:other))
+    else => FileInfo.stat_of.answer_next(:failed(:other))
+  }
+
+  expect try_lock(top, ".lock") fails :other
 }

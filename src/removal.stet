@@ -1,7 +1,7 @@
 // Removes one tree while holding its lock, and counts the space that comes back.
 import system { FsError, OpenFile }
 import tasks
-import unix { FileControl, Metadata }
+import unix { FileControl, FileInfo, Metadata }
 import ./allowance { Allowance, usual_new_folders }
 import ./custody { Custody }
 import ./folders { Folder }
@@ -125,6 +125,15 @@ fn Sweep.hold_lock(edit self) {
 }
 
 fn Sweep.has_lock(self) -> Bool {
+  // The file that's locked is still the one that a job would open.
+  claim if succeeds and result {
+    @lock is some(file)
+      and any FileInfo.stat_of(examined) returned :ok(details) {
+        examined.id() == file.id()
+          and @custody.top().was_seen_to_have(@lock_name, folders.key_of(details))
+      }
+  }
+
   @lock is some(file) and @custody.top().has(@lock_name, folders.key_of(folders.details_of(file)))
 }
 
