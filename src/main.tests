@@ -265,6 +265,25 @@ test "a job that gets its lock, at any moment, keeps its tree" with scenarios {
   )
 }
 
+// Plays a job that's already inside the tree, and so finds its lock whatever the tree is named.
+// If it gets the lock, it returns that and the path of a file that it then made.
+fn start_work_inside_tree() -> (io.Lock, Path)? {
+  [tree] = io.list_names("root") else return none
+  lock = io.lock("root/{tree}/.lock", wait: 0s) catch io.Error { reason: :busy, .. } { return none }
+  work: Path = "root/{tree}/new work"
+  make_file(work, 1)
+  (lock, work)
+}
+
+test "a job that gets the lock from inside the tree, at any moment, keeps its work" with scenarios {
+  interrupt_each_operation(
+    _ => start_work_inside_tree(),
+    (job, result) => if job is some((_, work)) {
+      expect io.exists(work) and result.stdout.lines()[0].contains("its lock is held")
+    },
+  )
+}
+
 test "a new job that takes the tree's name, at any moment, keeps its tree" with scenarios {
   interrupt_each_operation(
     _ => {

@@ -152,6 +152,12 @@ fn Sweep.attempt_with_retries(edit self) {
 
 // Goes through the tree once. Fails with an Obstacle unless the tree is then gone.
 fn Sweep.attempt(edit self) {
+  // The last attempt may have removed the lock file, so each has to look at the lock for itself.
+  claim before FileControl.remove_in(_, _) { last Sweep.hold_lock returned _ }
+  claim before FileControl.remove_folder_in(_, _) { last Sweep.hold_lock returned _ }
+  claim before FileControl.rename_new_in(_, _, _, _) { last Sweep.hold_lock returned _ }
+  claim before FileControl.chmod_in(_, _, _) { last Sweep.hold_lock returned _ }
+
   @first_failure = none
   @budget.renew()
   @hold_lock() catch why { fail Obstacle.lock(why) }

@@ -54,6 +54,24 @@ test "a tree that was locked after it was measured is left as it is" {
   expect io.list_names("root/job") == [".lock", "a"]
 }
 
+test "a lock that a job takes between two attempts ends the removal" {
+  io.make_folders("root/job")
+  make_file("root/job/file", 1)
+  FileControl.remove_in.answer_next(:failed(:busy))
+  (done, _job) = tasks.all(
+    () => remove_job(),
+    () => {
+      _ = tasks.sleep(10ms)
+      lock: Path = "root/{io.list_names("root")[0]}/.lock"
+      io.remove(lock)
+      io.lock(lock)
+    },
+  )
+
+  :unfinished(:lock(:locked), left_as) = done.outcome else panic("the lock wasn't seen")
+  expect io.list_names("root/{left_as.utf8_lossy()}") == [".lock", "file"]
+}
+
 test "a tree is left as it is if its lock file can't be made, unless the disk is full" {
   io.make_folders("root/job/a")
   (root, tree) = (open_folder("root"), measure_job())
