@@ -100,7 +100,7 @@ fn calls_for_work_in_place(rename_failure: FsError) -> Bool {
 
 // Makes sure that no job holds the tree's lock, or fails with a Skip. A missing lock file is
 // created, or a job could make and lock one unseen. That can't be done on a full disk or in a
-// read-only folder, but then a job can't do it either.
+// read-only folder, so there each removal looks out for one.
 fn Sweep.hold_lock(edit self) {
   claim if succeeds {
     (old @lock is not none and Sweep.has_lock returned true)
@@ -135,6 +135,12 @@ fn Sweep.has_lock(self) -> Bool {
   }
 
   @lock is some(file) and @custody.top().has(@lock_name, folders.key_of(folders.details_of(file)))
+}
+
+// The removal itself makes room on a full disk, so a job may soon make the lock file that the
+// cleaner couldn't. The next attempt finds out whether it's locked.
+fn Sweep.has_new_lock_file(self) -> Bool {
+  @lock is none and @custody.top().examine(@lock_name) is not none
 }
 
 fn Sweep.attempt_with_retries(edit self) {
@@ -227,6 +233,14 @@ fn Sweep.names_here(edit self, folder_name: [u8]) -> List<List<u8>> {
 }
 
 fn Sweep.remove_and_count(edit self, name: [u8], details: Metadata) {
+  claim before FileControl.remove_in(_, _) {
+    old @lock is not none
+      or FileInfo.stat((old @custody).top().handle.entry(old @lock_name), _) returned :failed(
+        :missing
+      )
+  }
+
+  if @has_new_lock_file() { fail FsError.changed }
   @custody.remove(name)
   if not folders.has_other_names(details) { @bytes += folders.space_of(details) }
 }

@@ -127,8 +127,9 @@ test "a removal that fails once is tried again" {
   expect remove_job() == Removal { outcome: :removed, bytes: 4 * folder_bytes }
 }
 
-// Every rename fails until `removals` things have been removed.
-type FullDisk { removals: Int }
+// Every rename fails until `removals` things have been removed. A job that's waiting for space
+// makes its lock file and locks it then.
+type FullDisk { removals: Int, has_waiting_job: Bool = false, job_lock: OpenFile? = none }
 
 FullDisk is FileControl {
   fn rename_new_in(
@@ -145,6 +146,12 @@ FullDisk is FileControl {
   fn remove_in(edit self, folder: OpenFile, name: [u8]) -> FileControl.remove_in {
     result = FileControl.remove_in(folder, name)
     if result is :done { @removals -= 1 }
+    if @has_waiting_job and @removals == 0 and @job_lock is none {
+      :ok(file) = Disk.open(:path("root/job/.lock"), :create_new, :default) else panic("no room")
+      _ = FileControl.flock(file, :exclusive)
+      @job_lock = file
+    }
+
     result
   }
 
@@ -183,4 +190,21 @@ test "a deep tree that can't be renamed at all is reported as stuck" {
   with FileControl = FullDisk { removals: 999 } {
     expect remove_job().outcome is :unfinished(:stuck(_, :full), _)
   }
+}
+
+test "a job that makes its lock file once a full disk has room loses nothing more" {
+  io.make_folders("root/job/a")
+  folder: Path = if each(true, false) { "root/job" } else { "root/job/a" }
+  for name in ["x", "y", "z"] { make_file("{folder}/{name}", 1) }
+  (root, tree) = (open_folder("root"), measure_job())
+
+  // The tree opens, but the cleaner can't make a lock file, either at first or for its attempt.
+  Disk.open.answer_next(Disk.open(root.handle.entry("job"), :read, :private))
+  for _ in 0..2 { Disk.open.answer_next(:failed(:full)) }
+  with FileControl = FullDisk { removals: 1, has_waiting_job: true } {
+    expect remove(root, tree, ".lock")
+      == Removal { outcome: :unfinished(:lock(:locked), left_as: "job"), bytes: block }
+  }
+
+  expect ["x", "y", "z"].count(name => io.exists("{folder}/{name}")) == 2
 }
