@@ -8,6 +8,7 @@ import ./cleaner { Summary }
 import ./custody { Custody }
 import ./folders { Folder }
 import ./locks
+import ./removal
 import ./survey { Policy }
 
 // Frees space by deleting the stalest of the folders in ROOT, each of which is one job's tree.
@@ -84,6 +85,8 @@ fn run(options: Options, goal: Int) -> Summary {
       and FileControl.chmod_in never called
       and Custody.create never called
   }
+
+  claim before removal.remove(_, tree, _, _) { survey.has_served_min_age(tree, options.min_age) }
 
   // The survey and the removal both go by the lock file that the operator named.
   claim before locks.try_lock(_, name) { name == system.raw_name_bytes(options.lock_name) }

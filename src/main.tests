@@ -92,6 +92,23 @@ test "trees that are locked, fresh or have a mount are skipped" with scenarios {
   })
 }
 
+test "--min-age keeps a tree for just that long, by the newest thing in it" with scenarios {
+  (age, is_kept) = each((0s, true), (1h, true), (2h - 1s, true), (2h, false), (9000h, false))
+  newest = each("", "/a", "/a/b", "/a/b/file")
+  scenarios.run(main, autostart: false, () => {
+    io.make_folders("root/job/a/b")
+    make_file("root/job/a/b/file", 1)
+    for inner in ["", "/a", "/a/b", "/a/b/file"] {
+      when = if inner == newest { Clock.now() - age } else { Moment.epoch() }
+      set_modified(system.any_path("root/job{inner}"), when)
+    }
+
+    first_line = run_command("root --free 1 --min-age 2h").stdout.lines()[0]
+    expect (first_line == `skipped "job": it was used too recently`) == is_kept
+    expect io.exists("root/job/a/b/file") == is_kept
+  })
+}
+
 test "a tree whose lock can't be checked is skipped, and reported on one line" with scenarios {
   with_three_jobs(() => {
     name = "two\nlines"

@@ -36,6 +36,10 @@ pub data Skipped { name: List<u8>, why: Skip }
 pub data Survey { trees: List<Tree>, skipped: List<Skipped> }
 
 pub fn run(root: Folder, policy: Policy) -> Survey {
+  claim if succeeds {
+    every tree in result.trees { has_served_min_age(tree, policy.min_age) }
+  }
+
   var trees = List<Tree>(), skipped = List<Skipped>()
   for name in root.names().sorted() {
     details = root.examine(name) else continue
@@ -50,6 +54,8 @@ pub fn run(root: Folder, policy: Policy) -> Survey {
 
 // Fails with a Skip if the tree is to be left alone.
 fn inspect(root: Folder, name: [u8], policy: Policy) -> Tree {
+  claim if succeeds { has_served_min_age(result, policy.min_age) }
+
   top = root.open(name) catch reason { fail Skip.of(reason) }
 
   // The lock is released at once, so that measuring doesn't hold up a job.
@@ -71,5 +77,17 @@ fn is_locked(top: Folder, lock_name: [u8]) -> Bool {
 
 // With no minimum, even a tree on a disk whose clock is ahead of ours is old enough.
 fn is_too_fresh(tree: Tree, min_age: Duration, now: Moment) -> Bool {
+  claim result == not is_old_enough(tree, min_age, now)
+
   min_age > 0s and now - tree.last_used.moment() < min_age
+}
+
+spec fn is_old_enough(tree: Tree, min_age: Duration, now: Moment) -> Bool {
+  min_age <= 0s or now - tree.last_used.moment() >= min_age
+}
+
+// Whether --min-age lets this tree go, by a time that the clock has shown.
+pub spec fn has_served_min_age(tree: Tree, min_age: Duration) -> Bool {
+  tree.name.starts_with(".cleaning-")
+    or any Clock.now() returned now { is_old_enough(tree, min_age, now) }
 }

@@ -1,0 +1,16 @@
+import system { FileTime }
+import ./plan { FileKey, Usage }
+
+fn is_kept(last_used: FileTime, min_age: Duration) -> Bool {
+  tree = Tree { name: "job", top: FileKey { device: 1, inode: 1 }, last_used, usage: Usage {} }
+  is_too_fresh(tree, min_age, Clock.now())
+}
+
+test "a tree from a disk whose clock is ahead is kept only if there's a minimum age" {
+  ahead = each(FileTime.of(Clock.now() + 1s), FileTime.from_seconds(Int.max_value()))
+  expect is_kept(ahead, 1ms) and not is_kept(ahead, 0s)
+}
+
+test "the earliest date that a disk can store is old" {
+  expect not is_kept(FileTime.from_seconds(Int.min_value()), 9000h)
+}
