@@ -40,6 +40,8 @@
   then says "at least". Removal gives their owner the rights that it needs.
 - A measurement or an attempt at removal enters at most 10,000 folders that were made or changed
   after the work began. The pauses between attempts are 50, 100, 200 and 400 ms.
+- A folder's listing stops after a million more names than the folder has bytes. The tree is then
+  partly measured, or gets another attempt. If it's the root's listing, the run exits with 2.
 - An unfinished tree stays under its `.cleaning-` name, with its folders rearranged, and the run goes
   on to the next tree. Any tree with such a name counts as a leftover, and `--min-age` doesn't keep it.
 - If a removed tree's name is back in the root, it's reported as unfinished and left alone, since it

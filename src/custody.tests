@@ -26,7 +26,7 @@ test "a folder is hoisted and entered whatever its mode" {
 
   custody.enter(name)
   custody.remove("file")
-  expect is_private_name(name) and custody.here().names() == []
+  expect is_private_name(name) and custody.here().list(0).names == []
   expect io.list_names("root/job/a") == ["file"]
 }
 

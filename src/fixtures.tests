@@ -27,6 +27,36 @@ pub fn set_modified(path: Path, when: Moment) {
 
 pub fn mode_of(path: Path) -> Int? { file_details.metadata(path, false)?.mode }
 
+// Plays a stray process that keeps a folder's listing from ever ending, by names that come and go.
+// It works in each folder that has a file named "flood".
+pub type Flood { pub batch_size: Int }
+
+pub Flood is FileInfo {
+  fn read_names(self, folder: OpenFile, start: Bool) -> FileInfo.read_names {
+    if FileInfo.stat(folder.entry("flood"), false) is not :ok(_) {
+      return FileInfo.read_names(folder, start)
+    }
+
+    :ok(List.filled(@batch_size, unix.Entry { name: "gone", kind: :file }))
+  }
+
+  forward stat,
+    stat_of,
+    id_of,
+    open_parent,
+    read_folder,
+    read_link_in,
+    disk_space,
+    get_attribute,
+    read_attributes,
+    check_access,
+    has_writer_in,
+    real_path_of,
+    take_cause,
+    forget_causes,
+    are_new_files_private
+}
+
 // Plays a stray process that's always a step ahead. Each time that a folder is about to be listed,
 // it adds a subfolder that isn't empty, until it has done that `times` times.
 pub shared type Digger { pub times: Int }

@@ -66,17 +66,32 @@ pub spec fn Folder.was_seen_to_have(self, name: [u8], key: FileKey) -> Bool {
   }
 }
 
-// Reads every name before the caller acts on any, so that a process which keeps adding names can't
-// keep the caller here.
-pub fn Folder.names(self) -> List<List<u8>> {
+// `is_whole` is false if the listing gave up before the folder's end.
+pub data Listing { names: List<List<u8>>, is_whole: Bool }
+
+// Reads the names before the caller acts on any. A process that keeps adding names could keep the
+// end out of reach, so this gives up `new_names` past the folder's size when it was opened. The
+// usual local disks count at least a byte for each name, so there no folder is too wide to list.
+pub fn Folder.list(self, new_names: Size) -> Listing {
+  claim FileInfo.read_names.calls.size <= max(@details.size, 0) + new_names + 1
+  claim if succeeds and not result.is_whole { result.names.size > @details.size + new_names }
+  claim if succeeds and result.is_whole {
+    last FileInfo.read_names returned :ok([]) | :failed(:missing)
+  }
+
   var names = List<List<u8>>()
-  loop {
+  while names.size - new_names <= max(@details.size, 0) {
+    invariant FileInfo.read_names.calls.size <= names.size
+
     match FileInfo.read_names(@handle, names.is_empty()) {
-      :ok([]) | :failed(:missing) => return names  // A folder that has been removed is :missing.
+      // A folder that has been removed is :missing.
+      :ok([]) | :failed(:missing) => return Listing { names, is_whole: true }
       :ok(entries) => for entry in entries { names.push(entry.name) }
       :failed(reason) => fail reason
     }
   }
+
+  Listing { names, is_whole: false }
 }
 
 pub fn details_of(handle: OpenFile) -> Metadata {

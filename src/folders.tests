@@ -2,7 +2,7 @@ import file_details
 import io
 import system { FakeDisk, Fs }
 import unix { FileControl }
-import ./fixtures { open_folder }
+import ./fixtures { Flood, make_file, open_folder }
 
 with Fs, Disk, FileInfo, FileControl = FakeDisk.new()
 
@@ -24,4 +24,22 @@ test "a folder that can't be read isn't taken for one that has changed" {
   io.make_folders("root/shut")
   file_details.chmod("root/shut", 0)
   expect open_folder("root").open("shut") fails :denied
+}
+
+test "a listing gives up on a folder whose names never end" {
+  io.make_folders("root")
+  make_file("root/flood", 0)
+  root = open_folder("root")
+  with FileInfo = Flood { batch_size: 10 } {
+    listing = root.list(25)
+    expect not listing.is_whole
+    expect 25 < listing.names.size - root.details.size <= 35
+  }
+}
+
+test "names that were there at the start are all listed, with no allowance for new ones" {
+  io.make_folders("root")
+  for number in 0..300 { make_file("root/{number}", 0) }
+  listing = open_folder("root").list(0)
+  expect listing.is_whole and Set.of(listing.names).size == 300
 }

@@ -69,6 +69,7 @@ fn main() -> u8 {
     return match e {
       io.Error(cause) => io.report(2, "scratch-cleaner: {cause}")
       FsError(cause) => io.report(2, "scratch-cleaner: can't use the root: {cause}")
+      survey.EndlessRoot(_) => io.report(2, "scratch-cleaner: the root keeps gaining names")
       Refusal(:whole_machine) => io.report(2, "scratch-cleaner: the root can't be /")
       Refusal(:other_cleaner) => io.report(2, "scratch-cleaner: another run has locked the root")
     }

@@ -1,7 +1,7 @@
 // Walks a job's tree, to find how much space it holds and when it was last used.
 import system { FileTime, FsError }
 import unix { Metadata }
-import ./allowance { Allowance, usual_new_folders }
+import ./allowance { Allowance, usual_new_folders, usual_new_names }
 import ./folders { Folder }
 import ./plan { SharedName, Tree, Usage }
 import ./trail { Trail }
@@ -9,8 +9,13 @@ import ./trail { Trail }
 type Names = List<List<u8>>
 
 // Fails with :cross_device if something is mounted in the tree.
-pub fn tree(name: [u8], take top: Folder, new_folders: Size = usual_new_folders) -> Tree {
-  var budget = Allowance.new(Clock.now(), new_folders)
+pub fn tree(
+  name: [u8],
+  take top: Folder,
+  new_folders: Size = usual_new_folders,
+  new_names: Size = usual_new_names,
+) -> Tree {
+  var budget = Allowance.new(Clock.now(), new_folders, new_names)
   var found = Tree { name, top: top.key(), last_used: last_written(top.details), usage: Usage {} }
   count(edit found, top.details)
 
@@ -39,7 +44,9 @@ pub fn tree(name: [u8], take top: Folder, new_folders: Size = usual_new_folders)
 fn count_entries(edit found: Tree, folder: Folder, edit budget: Allowance) -> Names {
   var subfolders: Names = []
   {
-    for name in folder.names() {
+    listing = folder.list(budget.new_names)
+    if not listing.is_whole { found.is_partly_measured = true }
+    for name in listing.names {
       details = folder.examine(name) else continue
       count(edit found, details)
       if details.kind is not :folder { continue }

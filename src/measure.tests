@@ -2,7 +2,7 @@ import file_details
 import io
 import system { Disk, FakeDisk, Fs }
 import unix { FakeProcess, FileControl, FileInfo, Process }
-import ./fixtures { Digger, make_chain, make_file, open_folder, set_modified }
+import ./fixtures { Digger, Flood, make_chain, make_file, open_folder, set_modified }
 
 with Fs, Disk, FileInfo, FileControl = FakeDisk.new(), Process = FakeProcess.new()
 
@@ -76,6 +76,14 @@ test "a tree that keeps getting deeper is only partly measured" {
   Fs.time += 1_000_000_000_000  // What's made from here on is newer than the walk's start.
   with FileInfo = Digger { times: 1 << 40 } {
     expect tree("job", open_folder("job"), new_folders: 20).is_partly_measured
+  }
+}
+
+test "a tree with a folder whose names never end is only partly measured" {
+  io.make_folders("job/a")
+  make_file(if each(true, false) { "job/flood" } else { "job/a/flood" }, 0)
+  with FileInfo = Flood { batch_size: 100 } {
+    expect tree("job", open_folder("job"), new_names: 20).is_partly_measured
   }
 }
 

@@ -2,7 +2,7 @@
 import system { FsError, OpenFile }
 import tasks
 import unix { FileControl, FileInfo, Metadata }
-import ./allowance { Allowance, usual_new_folders }
+import ./allowance { Allowance, usual_new_folders, usual_new_names }
 import ./custody { Custody }
 import ./folders { Folder }
 import ./locks
@@ -45,6 +45,7 @@ pub fn remove(
   tree: Tree,
   lock_name: [u8],
   new_folders: Size = usual_new_folders,
+  new_names: Size = usual_new_names,
 ) -> Removal {
   claim before FileControl.remove_in(_, _) { last Sweep.hold_lock returned _ }
   claim before FileControl.remove_folder_in(_, _) { last Sweep.hold_lock returned _ }
@@ -55,7 +56,7 @@ pub fn remove(
     FileControl.remove_in never called and FileControl.chmod_in never called
   }
 
-  budget = Allowance.new(Clock.now(), new_folders)
+  budget = Allowance.new(Clock.now(), new_folders, new_names)
   var sweep = begin(root, tree, lock_name, budget) catch why {
     return Removal { outcome: :skipped(why) }
   }
@@ -184,7 +185,7 @@ fn Sweep.attempt(edit self) {
 
 // Leaves out the lock file, which has to go last.
 fn Sweep.names_in_top(self) -> List<List<u8>> {
-  @custody.top().names().filter(name => name != @lock_name)
+  @custody.top().list(@budget.new_names).names.filter(name => name != @lock_name)
 }
 
 fn Sweep.remove_top_if_empty(edit self) -> Bool {
@@ -225,11 +226,14 @@ fn Sweep.empty_folder(edit self, name: [u8]) {
   @remove_and_count(name, details)
 }
 
+// Names that a listing leaves out keep the folder from being removed, until another attempt.
 fn Sweep.names_here(edit self, folder_name: [u8]) -> List<List<u8>> {
-  @custody.here().names() catch reason {
+  listing = @custody.here().list(@budget.new_names) catch reason {
     @note(folder_name, reason)
-    []
+    return []
   }
+
+  listing.names
 }
 
 fn Sweep.remove_and_count(edit self, name: [u8], details: Metadata) {

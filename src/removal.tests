@@ -2,7 +2,7 @@ import file_details
 import io
 import system { Disk, FakeDisk, Fs, OpenFile }
 import unix { FakeProcess, FileControl, FileInfo, Process }
-import ./fixtures { Digger, make_chain, make_file, mode_of, open_folder }
+import ./fixtures { Digger, Flood, make_chain, make_file, mode_of, open_folder }
 import ./measure
 
 with Fs, Disk, FileInfo, FileControl = FakeDisk.new(), Process = FakeProcess.new()
@@ -112,6 +112,16 @@ test "a tree that keeps refilling is abandoned after a few attempts" {
   start = Clock.now()
   expect remove_while_digging(1 << 40) is :unfinished(:refilling, _)
   expect 750ms <= Clock.now() - start < 1s
+}
+
+test "a tree with a folder whose names never end is abandoned" {
+  io.make_folders("root/job/a")
+  make_file(if each(true, false) { "root/job/flood" } else { "root/job/a/flood" }, 0)
+  tree = measure_job()
+  with FileInfo = Flood { batch_size: 100 } {
+    done = remove(open_folder("root"), tree, ".lock", new_names: 20)
+    expect done.outcome is :unfinished(:refilling, _)
+  }
 }
 
 test "a name that keeps changing its kind is reported as refilling, and not as stuck" {

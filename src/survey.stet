@@ -1,5 +1,6 @@
 // Finds the trees in the root that may be removed, and measures them.
 import system { FsError }
+import ./allowance { usual_new_names }
 import ./custody
 import ./folders { Folder }
 import ./locks
@@ -35,13 +36,19 @@ pub data Skipped { name: List<u8>, why: Skip }
 // `trees` has the stalest first.
 pub data Survey { trees: List<Tree>, skipped: List<Skipped> }
 
+// The root gained names faster than they could be read, so its stalest tree may not have been seen.
+pub data EndlessRoot {}
+
 pub fn run(root: Folder, policy: Policy) -> Survey {
   claim if succeeds {
     every tree in result.trees { has_served_min_age(tree, policy.min_age) }
   }
 
+  listing = root.list(usual_new_names)
+  if not listing.is_whole { fail EndlessRoot {} }
+
   var trees = List<Tree>(), skipped = List<Skipped>()
-  for name in root.names().sorted() {
+  for name in listing.names.sorted() {
     details = root.examine(name) else continue
 
     // The root is often a disk of its own, and lost+found then belongs to fsck.
