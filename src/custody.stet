@@ -9,7 +9,7 @@
 // Folders are moved up into the tree's top as they're renamed. That keeps the check to two folders,
 // however deep the tree was.
 import codec
-import system { Disk, FsError }
+import system { Disk, FsError, OpenFile }
 import unix { FileControl, Metadata }
 import ./folders { Folder }
 import ./plan { FileKey }
@@ -23,6 +23,7 @@ type Held { name: List<u8>, folder: Folder }
 
 // `held` leads from the tree's top to the current folder, and each is named in the one before.
 pub type Custody { root: read Folder, held: List<Held> }
+  claim @held.size > 0
 
 // Fails with :changed unless the name still leads to the folder that was measured.
 pub fn Custody.open(root: Folder, name: [u8], measured: FileKey) -> Custody {
@@ -38,12 +39,38 @@ pub fn Custody.here(self) -> read Folder { @held[@held.size - 1].folder }
 
 // Whether the current folder is still below the root, by the names that it was opened with.
 pub fn Custody.is_in_place(self) -> Bool {
+  claim if succeeds and result { @was_seen_in_place() }
+
   for at, held in reverse @held {
+    invariant every level in at..@held.size { @was_level_seen(level) }
+
     parent = if at == 0 { @root } else { @held[at - 1].folder }
     if not parent.has(held.name, held.folder.key()) { return false }
   }
 
   true
+}
+
+spec fn Custody.was_seen_in_place(self) -> Bool {
+  every level in 0..@held.size { @was_level_seen(level) }
+}
+
+// Whether the system has said that the top is in the root, or another folder in the one before.
+spec fn Custody.was_level_seen(self, level: Int) -> Bool {
+  held = @held[level]
+  if level == 0 {
+    @root.was_seen_to_have(held.name, held.folder.key())
+  } else {
+    @held[level - 1].folder.was_seen_to_have(held.name, held.folder.key())
+  }
+}
+
+spec fn Custody.is_current(self, handle: OpenFile) -> Bool {
+  handle.id() == @held[@held.size - 1].folder.handle.id()
+}
+
+spec fn Custody.is_root_or_held(self, handle: OpenFile) -> Bool {
+  handle.id() == @root.handle.id() or any held in @held { held.folder.handle.id() == handle.id() }
 }
 
 // Opens a folder in the current one and makes it current, with any rights that its owner lacked.
@@ -83,6 +110,8 @@ fn Custody.make_readable(self, name: [u8]) {
 
 // An empty name stands for the current folder.
 fn Custody.grant_rights(self, name: [u8], details: Metadata) {
+  claim before FileControl.chmod_in(folder, _, _) { @was_seen_in_place() and @is_current(folder) }
+
   if not @is_in_place() { fail FsError.changed }
   if FileControl.chmod_in(@here().handle, name, details.mode | owner_rights) is :failed(reason) {
     fail reason
@@ -91,12 +120,18 @@ fn Custody.grant_rights(self, name: [u8], details: Metadata) {
 
 // Removes a file, a link or an empty folder from the current folder.
 pub fn Custody.remove(self, name: [u8]) {
+  claim before FileControl.remove_in(folder, _) { @was_seen_in_place() and @is_current(folder) }
+
   if not @is_in_place() { fail FsError.changed }
   if FileControl.remove_in(@here().handle, name) is :failed(reason) { fail reason }
 }
 
 // Fails with :not_empty unless everything in the tree has been removed.
 pub fn Custody.remove_top(self) {
+  claim before FileControl.remove_folder_in(folder, name) {
+    @was_seen_in_place() and folder.id() == @root.handle.id() and name == @held[0].name
+  }
+
   if not @is_in_place() { fail FsError.changed }
   if FileControl.remove_folder_in(@root.handle, @top_name()) is :failed(reason) { fail reason }
 }
@@ -114,6 +149,10 @@ pub fn Custody.rename_top(edit self) {
 
 // Undoes the renaming of something that had just taken the tree's name, such as a new job's tree.
 fn Custody.put_back(self, name: [u8]) {
+  claim before FileControl.rename_new_in(source, _, destination, _) {
+    source.id() == @root.handle.id() and destination.id() == @root.handle.id()
+  }
+
   if FileControl.rename_new_in(@root.handle, name, @root.handle, @top_name()) is :failed(reason) {
     fail reason
   }
@@ -132,6 +171,12 @@ pub fn Custody.hoist(edit self, edit name: List<u8>) {
 }
 
 fn Custody.rename(self, from: Folder, name: [u8], to: Folder) -> List<u8> {
+  proved require @is_root_or_held(from.handle) and @is_root_or_held(to.handle)
+
+  claim before FileControl.rename_new_in(source, _, destination, _) {
+    @was_seen_in_place() and @is_root_or_held(source) and @is_root_or_held(destination)
+  }
+
   private_name = concat([private_prefix, codec.hex(Random.bytes(8))])
   if not @is_in_place() { fail FsError.changed }
   if FileControl.rename_new_in(from.handle, name, to.handle, private_name) is :failed(reason) {
@@ -143,6 +188,10 @@ fn Custody.rename(self, from: Folder, name: [u8], to: Folder) -> List<u8> {
 
 // Creates an empty file in the top.
 pub fn Custody.create(self, name: [u8]) {
+  claim before Disk.open(at, mode, _) {
+    @was_seen_in_place() and at == @held[0].folder.handle.entry(name) and mode is :create_new
+  }
+
   if not @is_in_place() { fail FsError.changed }
   if Disk.open(@top().handle.entry(name), :create_new, :default) is :failed(reason) { fail reason }
 }

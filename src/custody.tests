@@ -46,6 +46,25 @@ test "nothing is changed in a folder that has been moved out of the root" {
   expect Fs.changes_tried == changes
 }
 
+test "a new folder with the old name doesn't hide a move, at any level" {
+  root = make_root()
+  file_details.chmod("root/job/a/b", 0o555)
+  var custody = open_job(root)
+  for name in ["a", "b"] { custody.enter(name) }
+  expect custody.is_in_place()
+
+  io.rename(system.any_path(each("root/job", "root/job/a")), "outside")
+  io.make_folders("root/job/a/b")
+  changes = Fs.changes_tried
+
+  custody.make_writable()
+  expect custody.remove("file") fails :changed
+  expect custody.remove_top() fails :changed
+  expect custody.rename_top() fails :changed
+  expect custody.create("new") fails :changed
+  expect Fs.changes_tried == changes
+}
+
 test "a folder that can't be opened keeps its mode while it has a name that a job knows" {
   root = make_root()
   file_details.chmod("root/job/a", 0)

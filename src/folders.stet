@@ -8,6 +8,12 @@ import ./plan { FileKey }
 pub type Folder { pub readonly handle: OpenFile, pub readonly details: Metadata, mount: Int? }
 
 pub fn Folder.of(take handle: OpenFile) -> Folder {
+  // A folder is known by what the system said of its own descriptor.
+  claim if succeeds {
+    result.handle.id() == (old handle).id()
+      and FileInfo.stat_of(result.handle) returned :ok(result.details)
+  }
+
   mount = match FileInfo.id_of(handle) {
     :ok(identity) => some(identity.mount)
     :unsupported => none

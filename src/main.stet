@@ -49,15 +49,26 @@ claim never uses files except [
   FileControl.chmod_in,
 ]
 
-// Each removal and each change of mode has its own check that the folder is still in the root.
-claim before FileControl.remove_in(_, _) inside Custody.remove { Custody.is_in_place returned true }
+// Each change is made in one of these functions, and is its only one. Their own claims say what
+// they check first.
+claim before FileControl.remove_in(_, _) inside Custody.remove {
+  Custody.is_in_place returned true and FileControl.remove_in never called
+}
 
 claim before FileControl.remove_folder_in(_, _) inside Custody.remove_top {
-  Custody.is_in_place returned true
+  Custody.is_in_place returned true and FileControl.remove_folder_in never called
 }
 
 claim before FileControl.chmod_in(_, _, _) inside Custody.grant_rights {
-  Custody.is_in_place returned true
+  Custody.is_in_place returned true and FileControl.chmod_in never called
+}
+
+claim before FileControl.rename_new_in(_, _, _, _) inside Custody.rename, Custody.put_back {
+  FileControl.rename_new_in never called
+}
+
+claim before Disk.open(_, mode, _) inside Custody.create, Folder.open, locks.try_lock, open_root {
+  mode is :read | :write | :manage or Custody.is_in_place returned true
 }
 
 fn main() -> u8 {
