@@ -10,7 +10,7 @@
 // however deep the tree was.
 import codec
 import system { Disk, FsError, OpenFile }
-import unix { FileControl, Metadata }
+import unix { FileControl, FileInfo, Metadata }
 import ./folders { Folder }
 import ./plan { FileKey }
 
@@ -93,6 +93,8 @@ pub fn Custody.leave(edit self) {
 // Gives the current folder's owner the rights to empty it. If that's refused, the removals may work
 // all the same, and they'll report it if they don't.
 pub fn Custody.make_writable(self) {
+  claim before FileControl.chmod_in(_, name, _) { name.is_empty() }
+
   details = @here().details
   if (details.mode & owner_rights) != owner_rights {
     @grant_rights("", details) catch _ {}
@@ -102,6 +104,17 @@ pub fn Custody.make_writable(self) {
 // A folder that can't be opened has to be changed by name. That follows no symbolic link, but would
 // change a hard link that had just taken the name, so it's only done for a name of the cleaner's.
 fn Custody.make_readable(self, name: [u8]) {
+  claim before FileControl.chmod_in(_, changed, _) {
+    changed == name
+      and name.starts_with(".cleaning-")
+      and any FileInfo.stat(at, follows_links) returned :ok(details) {
+        at == @here().handle.entry(name)
+          and not follows_links
+          and details.kind is :folder
+          and details.device == @here().details.device
+      }
+  }
+
   details = @here().examine(name) else fail FsError.changed
   if details.kind is not :folder { fail FsError.changed }
   if not is_private_name(name) or details.device != @here().details.device { fail FsError.denied }
@@ -110,6 +123,7 @@ fn Custody.make_readable(self, name: [u8]) {
 
 // An empty name stands for the current folder.
 fn Custody.grant_rights(self, name: [u8], details: Metadata) {
+  claim before FileControl.chmod_in(_, _, mode) { mode == (details.mode | 0o700) }
   claim before FileControl.chmod_in(folder, _, _) { @was_seen_in_place() and @is_current(folder) }
 
   if not @is_in_place() { fail FsError.changed }

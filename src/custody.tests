@@ -73,6 +73,33 @@ test "a folder that can't be opened keeps its mode while it has a name that a jo
   expect mode_of("root/job/a") == 0
 }
 
+test "a hard link that takes an unreadable folder's private name keeps its mode" {
+  root = make_root()
+  make_file("outside", 1)
+  file_details.chmod("outside", 0o400)
+  file_details.make_hard_link("outside", "root/job/.cleaning-1")
+  expect open_job(root).make_readable(".cleaning-1") fails :changed
+  expect mode_of("outside") == 0o400
+}
+
+test "an unreadable mount keeps its mode" {
+  root = make_root()
+  io.make_folders("root/job/.cleaning-1")
+  Fs.mount("root/job/.cleaning-1")
+  file_details.chmod("root/job/.cleaning-1", 0)
+  var custody = open_job(root)
+  expect custody.enter(".cleaning-1") fails :denied
+  expect mode_of("root/job/.cleaning-1") == 0
+}
+
+test "only a folder's owner gains rights" {
+  root = make_root()
+  file_details.chmod("root/job/a", 0o510)
+  var custody = open_job(root)
+  custody.enter("a")
+  expect mode_of("root/job/a") == 0o710
+}
+
 test "a tree that was replaced after it was measured isn't opened" {
   root = make_root()
   measured = root.open("job").key()

@@ -5,7 +5,11 @@ import unix { FileInfo, Metadata }
 import ./plan { FileKey }
 
 // An open folder. `details` are from when it was opened. `mount` is none before Linux 5.8.
-pub type Folder { pub readonly handle: OpenFile, pub readonly details: Metadata, mount: Int? }
+pub type Folder {
+  pub readonly handle: OpenFile,
+  pub readonly details: Metadata,
+  pub readonly mount: Int?,
+}
 
 pub fn Folder.of(take handle: OpenFile) -> Folder {
   // A folder is known by what the system said of its own descriptor.
@@ -29,6 +33,14 @@ pub fn Folder.key(self) -> FileKey { key_of(@details) }
 // Opens a folder in this one. Fails with :changed if the name is gone or is no longer a folder, and
 // with :cross_device if something is mounted there.
 pub fn Folder.open(self, name: [u8]) -> Folder {
+  claim before Disk.open(at, mode, _) {
+    at is :below(parent, _) and parent == @handle.id() and mode is :read
+  }
+
+  claim if succeeds {
+    result.details.device == @details.device and result.mount == @mount
+  }
+
   // The slash asks for a folder, so a pipe or a device that has taken the name is never opened.
   folder = match Disk.open(@handle.below(concat([name, "/"])), :read, :private) {
     :ok(handle) => Folder.of(handle)

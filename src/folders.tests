@@ -20,6 +20,20 @@ test "only a real folder on the same disk is opened" {
   for name in ["file", "link", "pipe", "gone"] { expect root.open(name) fails :changed }
 }
 
+test "a bind mount isn't opened, though it has its parent's device" {
+  io.make_folders("root/bound")
+  for mount in [7, 7, 8] {
+    FileInfo.id_of.answer_next(:ok(unix.FileIdentity { mount, created: none }))
+  }
+
+  root = open_folder("root")
+  expect root.open("bound") succeeds
+  expect root.open("bound") fails :cross_device
+
+  FileInfo.id_of.answer_next(:failed(:other))
+  expect root.open("bound") fails :other
+}
+
 test "a folder that can't be read isn't taken for one that has changed" {
   io.make_folders("root/shut")
   file_details.chmod("root/shut", 0)

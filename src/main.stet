@@ -63,6 +63,8 @@ claim before FileControl.chmod_in(_, _, _) inside Custody.grant_rights {
   Custody.is_in_place returned true and FileControl.chmod_in never called
 }
 
+claim never uses Custody.grant_rights except [Custody.make_writable, Custody.make_readable]
+
 claim before FileControl.rename_new_in(_, _, _, _) inside Custody.rename, Custody.put_back {
   FileControl.rename_new_in never called
 }
