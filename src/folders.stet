@@ -130,3 +130,8 @@ pub fn space_of(details: Metadata) -> Size { details.blocks * 512 }
 
 // A folder's link count is about its subfolders, and not its names.
 pub fn has_other_names(details: Metadata) -> Bool { details.kind != :folder and details.links > 1 }
+
+// The space that comes back when one name of this is removed.
+pub spec fn space_freed_by(details: Metadata) -> Int {
+  if details.kind is :folder or details.links <= 1 { details.blocks * 512 } else { 0 }
+}

@@ -348,6 +348,22 @@ test "a run that's killed leaves the job whole or gone, and the next finishes" w
   )
 }
 
+test "a file with a name outside doesn't count, however many it has inside" with scenarios {
+  with_three_jobs(() => {
+    make_file("kept", 65536)
+    for number in 0..each(1..=3) {
+      file_details.make_hard_link("kept", "root/old/link {number}")
+    }
+
+    set_day("old", 1)
+    for flag in ["--dry-run", ""] {
+      expect run_command("root --free 17K {flag}").stdout.contains("(49152 bytes)")
+    }
+
+    expect io.list_names("root") == ["new"]
+  })
+}
+
 // With so few jobs and days, files are often shared between jobs and ages are often tied.
 type Job = a | b | c
 type Place = inside(Job) | outside

@@ -64,6 +64,21 @@ fn count_entries(edit found: Tree, folder: Folder, edit budget: Allowance) -> Na
 }
 
 fn count(edit found: Tree, details: Metadata) {
+  claim found.last_used == max(old found.last_used, min(details.modified, details.changed))
+  claim found.usage.own_bytes == old found.usage.own_bytes + folders.space_freed_by(details)
+  claim if details.kind is :folder or details.links <= 1 {
+    found.usage.shared == old found.usage.shared
+  } else {
+    found.usage.shared
+      == old found.usage.shared + [
+        SharedName {
+          file: folders.key_of(details),
+          name_count: details.links,
+          bytes: details.blocks * 512,
+        },
+      ]
+  }
+
   found.last_used = max(found.last_used, last_written(details))
   bytes = folders.space_of(details)
   if folders.has_other_names(details) {

@@ -38,6 +38,17 @@ test "a link's target isn't counted, and a hard link is kept apart" {
   expect usage.shared is [SharedName { name_count: 2, bytes: 65536, .. }]
 }
 
+test "a sparse file counts for its blocks, and not its size" {
+  io.make_folders("job")
+  make_file("job/sparse", 1024)
+  top = open_folder("job")
+
+  // The fake disk reports a file's holes as blocks.
+  details = top.examine("sparse") else panic("it's missing")
+  FileInfo.stat.answer_next(:ok(Metadata { ..details, size: 1 << 40 }))
+  expect tree("job", top).usage.own_bytes == space_at("job") + 1024
+}
+
 test "a tree is as fresh as the newest thing in it, whose date is no later than its last change" {
   now = Clock.now()
   io.make_folders("job/a")

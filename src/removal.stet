@@ -244,6 +244,11 @@ fn Sweep.remove_and_count(edit self, name: [u8], details: Metadata) {
       )
   }
 
+  // Space is only counted once the system has confirmed the removal.
+  claim @bytes
+    == old @bytes
+      + if FileControl.remove_in returned :done { folders.space_freed_by(details) } else { 0 }
+
   if @has_new_lock_file() { fail FsError.changed }
   @custody.remove(name)
   if not folders.has_other_names(details) { @bytes += folders.space_of(details) }
