@@ -12,6 +12,7 @@ pub const usual_new_folders = 10_000
 pub const usual_new_names = 1_000_000
 
 pub type Allowance { since: FileTime, limit: Size, used: Size = 0, pub readonly new_names: Size }
+  claim @used <= @limit
 
 pub fn Allowance.new(since: Moment, new_folders: Size, new_names: Size) -> Allowance {
   Allowance { since: FileTime.of(since), limit: new_folders, new_names }
@@ -21,6 +22,10 @@ pub fn Allowance.renew(edit self) { @used = 0 }
 
 // Whether to enter a folder that was last changed at this time.
 pub fn Allowance.admits(edit self, changed: FileTime) -> Bool {
+  // An old folder is never refused, and each new one that's admitted uses up the allowance.
+  claim result == (changed <= @since or old @used < @limit)
+  claim @used == old @used + if result and changed > @since { 1 } else { 0 }
+
   if changed <= @since { return true }
   if @used >= @limit { return false }
   @used += 1

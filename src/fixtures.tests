@@ -58,7 +58,8 @@ pub Flood is FileInfo {
 }
 
 // Plays a stray process that's always a step ahead. Each time that a folder is about to be listed,
-// it adds a subfolder that isn't empty, until it has done that `times` times.
+// it adds a subfolder that isn't empty, until it has done that `times` times. It dates each one
+// 1970, as an unpacked archive may.
 pub shared type Digger { pub times: Int }
 
 pub Digger is FileInfo {
@@ -67,6 +68,8 @@ pub Digger is FileInfo {
       @times -= 1
       name = "dug {@times}"
       for path in [name, "{name}/end"] { _ = system.Fs.mkdir(folder.below(path), :default) }
+      long_ago = FileTime.from_seconds(0)
+      _ = unix.FileControl.set_times_in(folder, name, long_ago, long_ago)
     }
 
     FileInfo.read_names(folder, start)

@@ -73,6 +73,14 @@ test "a folder that can't be read is left as it is, and the tree is partly measu
   expect Fs.changes_tried == changes
 }
 
+test "a folder that goes during the walk is left out, and the rest is measured" {
+  for name in ["a", "b"] { io.make_folders("job/{name}/inner") }
+  top = open_folder("job")
+  Disk.open.answer_next(:failed(:missing))
+  found = tree("job", top)
+  expect found.is_partly_measured and found.usage.own_bytes == 4 * space_at("job")
+}
+
 test "a mount or a failing disk stops the measurement" {
   io.make_folders("job/a/proc")
   FileInfo.read_names.answer_next(:failed(:other))

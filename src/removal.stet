@@ -145,6 +145,8 @@ fn Sweep.has_new_lock_file(self) -> Bool {
 }
 
 fn Sweep.attempt_with_retries(edit self) {
+  claim Sweep.attempt.calls.size <= 5
+
   for pause in retry_pauses {
     @attempt() catch :refilling | :stuck(_, _) {
       _ = tasks.sleep(pause)

@@ -108,6 +108,14 @@ test "a tree that refills for a while is removed" {
   expect remove_while_digging(each(1..8)) == :removed
 }
 
+test "each attempt has its own allowance of new folders" {
+  io.make_folders("root/job")
+  tree = measure_job()
+  Fs.time += 1_000_000_000_000
+  make_chain("root/job", 7, _ => {})
+  expect remove(open_folder("root"), tree, ".lock", new_folders: 3).outcome == :removed
+}
+
 test "a tree that keeps refilling is abandoned after a few attempts" {
   start = Clock.now()
   expect remove_while_digging(1 << 40) is :unfinished(:refilling, _)
