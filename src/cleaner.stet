@@ -14,6 +14,11 @@ pub fn preview(root: Folder, goal: Int, policy: Policy) -> Summary {
   // It opens nothing by a path, and creates nothing.
   claim before Disk.open(at, mode, _) { at is :below(_, _) and mode is :read | :write }
 
+  // It estimates for the surveyed trees, in their order.
+  claim before plan.estimate(trees, bytes) {
+    bytes == goal and any survey.run(_, _) returned found { found.trees == trees }
+  }
+
   var summary = Summary {}
   trees = find_trees(root, policy, edit summary)
   for at, bytes in plan.estimate(trees, goal) {
@@ -28,6 +33,17 @@ pub fn preview(root: Folder, goal: Int, policy: Policy) -> Summary {
 pub fn clean(root: Folder, goal: Int, policy: Policy) -> Summary {
   // It opens nothing by a path.
   claim before Disk.open(at, _, _) { at is :below(_, _) }
+
+  // It takes the surveyed trees in order, for as long as the goal isn't met.
+  claim before removal.remove(_, tree, _, _) {
+    bytes_freed() < goal
+      and any survey.run(_, _) returned found { found.trees.get(removal.remove.calls.size) == tree }
+  }
+
+  claim if succeeds { result.bytes == bytes_freed() }
+  claim if succeeds and result.bytes < goal {
+    any survey.run(_, _) returned found { removal.remove.calls.size == found.trees.size }
+  }
 
   var summary = Summary {}
   trees = find_trees(root, policy, edit summary)

@@ -24,11 +24,15 @@ pub data Tree {
 // Ties go by name, so that a dry run and a real run agree.
 pub fn stalest_first(trees: [Tree]) -> List<Tree> {
   claim is_permutation(result, trees)
-  claim every later in 0..result.size {
-    every earlier in 0..later { may_go_before(result[earlier], result[later]) }
-  }
+  claim is_stalest_first(result)
 
   trees.sorted_by(tree => (not tree.is_leftover, tree.last_used, tree.name[..]))
+}
+
+pub spec fn is_stalest_first(trees: [Tree]) -> Bool {
+  every later in 0..trees.size {
+    every earlier in 0..later { may_go_before(trees[earlier], trees[later]) }
+  }
 }
 
 spec fn may_go_before(first: Tree, second: Tree) -> Bool {

@@ -40,6 +40,11 @@ pub data Survey { trees: List<Tree>, skipped: List<Skipped> }
 pub data EndlessRoot {}
 
 pub fn run(root: Folder, policy: Policy) -> Survey {
+  claim if succeeds { plan.is_stalest_first(result.trees) }
+  claim if succeeds {
+    every inspect(_, _, _) returned tree { result.trees.has(tree) }
+  }
+
   claim if succeeds {
     every tree in result.trees { has_served_min_age(tree, policy.min_age) }
   }
@@ -61,6 +66,7 @@ pub fn run(root: Folder, policy: Policy) -> Survey {
 
 // Fails with a Skip if the tree is to be left alone.
 fn inspect(root: Folder, name: [u8], policy: Policy) -> Tree {
+  claim if succeeds { result.is_leftover == name.starts_with(".cleaning-") }
   claim if succeeds { has_served_min_age(result, policy.min_age) }
 
   top = root.open(name) catch reason { fail Skip.of(reason) }
