@@ -73,6 +73,9 @@ fn Summary.remove_in_order(edit self, root: Folder, trees: [Tree], goal: Int, lo
 spec fn bytes_freed() -> Int { removal.remove.calls.sum(call => call.result?.bytes else 0) }
 
 fn Summary.record(edit self, tree: Tree, done: removal.Removal) {
+  claim before report.removed(_, _) { done.outcome is :removed }
+  claim if done.outcome is :unfinished(_, _) { report.unfinished called and @has_trouble }
+
   @bytes += done.bytes
   match done.outcome {
     :removed => say(report.removed(tree, done.bytes))
@@ -98,6 +101,8 @@ fn Summary.skip(edit self, name: [u8], why: Skip) {
 // Lines go out as they happen, so that a run that's killed leaves a record. The log may be on the
 // full disk, so a failed write doesn't stop the work. The runtime reports it at exit.
 fn say(line: Str) {
+  claim after Console.print(_) returned _ { Stdout.flush called }
+
   Console.print(line)
   _ = Stdout.flush()
 }

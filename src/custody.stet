@@ -27,6 +27,8 @@ pub type Custody { root: read Folder, held: List<Held> }
 
 // Fails with :changed unless the name still leads to the folder that was measured.
 pub fn Custody.open(root: Folder, name: [u8], measured: FileKey) -> Custody {
+  claim if succeeds { result.top().key() == measured }
+
   top = root.open(name)
   if top.key() != measured { fail FsError.changed }
   Custody { root, held: [Held { name, folder: top }] }

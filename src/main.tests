@@ -119,6 +119,37 @@ test "a tree whose lock can't be checked is skipped, and reported on one line" w
   })
 }
 
+test "a tree that can't be read or finished exits with 3, unless too little was freed"
+    with scenarios {
+  (size, exit_code) = each(("17K", 3), ("1G", 1))
+  (shut, report) = each(("old", `skipped "old": can't read it`), ("old/shut", `unfinished "old"`))
+  with_three_jobs(() => {
+    // The survey can't see a mount that's in a folder which it can't read. The mount needs a file,
+    // since the fake disk lets an empty one be removed, which Linux doesn't.
+    io.make_folders("root/old/shut/mount")
+    make_file("root/old/shut/mount/file", 1)
+    main_host().edit_disk(disk => disk.mount("root/old/shut/mount"))
+    set_day("old", 1)
+    file_details.chmod(system.any_path("root/{shut}"), 0)
+
+    result = run_command("root --free {size}")
+    expect result.exit_code == exit_code and result.stdout.starts_with(report)
+    expect not io.exists("root/mid")
+  })
+}
+
+test "a dry run changes nothing, and says when it couldn't see a whole tree" with scenarios {
+  with_three_jobs(() => {
+    io.make_folders("root/old/shut")
+    set_day("old", 1)
+    file_details.chmod("root/old/shut", 0)
+    before = snapshot("root")
+    expect run_command("root --free 1G -n").stdout
+      .starts_with(`would remove "old": at least 20.0 KiB`)
+    expect snapshot("root") == before
+  })
+}
+
 test "files and links in the root aren't trees, and nor is lost+found" with scenarios {
   with_three_jobs(() => {
     before = run_command("root --free 1G -n")

@@ -52,6 +52,10 @@ pub fn remove(
   claim before FileControl.rename_new_in(_, _, _, _) { last Sweep.hold_lock returned _ }
   claim before FileControl.chmod_in(_, _, _) { last Sweep.hold_lock returned _ }
   claim if result.outcome is :removed { FileControl.remove_folder_in returned :done }
+  claim if result.outcome is :removed {
+    FileInfo.stat(root.handle.entry(tree.name), false) returned :failed(:missing)
+  }
+
   claim if result.outcome is :skipped(_) {
     FileControl.remove_in never called and FileControl.chmod_in never called
   }

@@ -82,6 +82,49 @@ test "a tree is left as it is if its lock file can't be made, unless the disk is
   expect outcome == if reason is :full { :removed } else { :skipped(:unknown_lock(reason)) }
 }
 
+test "the lock file stays for as long as anything else does, whatever its name" {
+  io.make_folders("root/job")
+  make_file("root/job/busy", 0)
+  make_file("root/job/.lock", 0)
+  tree = measure_job()
+  for _ in 0..5 { FileControl.remove_in.answer_next(:failed(:other)) }
+  :unfinished(obstacle, left_as) =
+    remove(open_folder("root"), tree, "busy").outcome else panic("it wasn't stuck")
+  expect obstacle == :stuck(name: ".lock", reason: :other)
+  expect io.list_names("root/{left_as.utf8_lossy()}") == [".lock", "busy"]
+}
+
+test "a tree that can't be renamed is left as it is" {
+  io.make_folders("root/job/a")
+  reason = each(FsError.denied, :busy, :read_only)
+  FileControl.rename_new_in.answer_next(:failed(reason))
+  expect remove_job() == Removal { outcome: :skipped(:immovable(reason)) }
+  expect io.exists("root/job/a")
+}
+
+test "a tree that's moved out between two attempts is reported as moved" {
+  io.make_folders("root/job")
+  make_file("root/job/file", 1)
+  FileControl.remove_in.answer_next(:failed(:busy))
+  (done, _) = tasks.all(
+    () => remove_job(),
+    () => {
+      _ = tasks.sleep(10ms)
+      io.rename("root/{io.list_names("root")[0]}", "outside")
+    },
+  )
+
+  expect done.outcome is :unfinished(:moved, _) and done.bytes == 0
+  expect io.list_names("outside") == [".lock", "file"]
+}
+
+test "a tree isn't reported as removed if its name can't be looked up" {
+  io.make_folders("root")
+  root = open_folder("root")
+  FileInfo.stat.answer_next(:failed(:other))
+  expect outcome_at(root, "job") is :unfinished(:stuck(_, :other), _)
+}
+
 test "a mount that appears after the tree was measured isn't entered" {
   io.make_folders("root/job/mount")
   make_file("root/job/mount/file", 1)
