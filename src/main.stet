@@ -74,6 +74,13 @@ claim before Disk.open(_, mode, _) inside Custody.create, Folder.open, locks.try
 }
 
 fn main() -> u8 {
+  claim if run failed _ { result == 2 }
+  claim every run(_, goal) returned summary {
+    (result == 1) == (summary.bytes < goal)
+      and (result == 3) == (summary.bytes >= goal and summary.has_trouble)
+      and result is 0 | 1 | 3
+  }
+
   options = cli.read<Options>(program) catch e { return cli.report(e) }
   goal = settings.SizeBase.binary.parse_size(options.free)
     else return cli.report(cli.invalid(program, "--free has to be a size, such as 500M or 20G"))
