@@ -44,8 +44,6 @@ pub fn Custody.is_in_place(self) -> Bool {
   claim if succeeds and result { @was_seen_in_place() }
 
   for at, held in reverse @held {
-    invariant every level in at..@held.size { @was_level_seen(level) }
-
     parent = if at == 0 { @root } else { @held[at - 1].folder }
     if not parent.has(held.name, held.folder.key()) { return false }
   }

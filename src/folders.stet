@@ -99,6 +99,7 @@ pub fn Folder.list(self, new_names: Size) -> Listing {
 
   var names = List<List<u8>>()
   while names.size - new_names <= max(@details.size, 0) {
+    // Each read that doesn't end the listing adds a name, so the limit on names bounds the reads.
     invariant FileInfo.read_names.calls.size <= names.size
 
     match FileInfo.read_names(@handle, names.is_empty()) {
