@@ -28,7 +28,11 @@ pub fn Folder.of(take handle: OpenFile) -> Folder {
   Folder { handle, details, mount }
 }
 
-pub fn Folder.key(self) -> FileKey { key_of(@details) }
+pub fn Folder.key(self) -> FileKey {
+  claim result.device == @details.device and result.inode == @details.inode
+
+  key_of(@details)
+}
 
 // Opens a folder in this one. Fails with :changed if the name is gone or is no longer a folder, and
 // with :cross_device if something is mounted there.

@@ -63,8 +63,6 @@ claim before FileControl.chmod_in(_, _, _) inside Custody.grant_rights {
   Custody.is_in_place returned true and FileControl.chmod_in never called
 }
 
-claim never uses Custody.grant_rights except [Custody.make_writable, Custody.make_readable]
-
 claim before FileControl.rename_new_in(_, _, _, _) inside Custody.rename, Custody.put_back {
   FileControl.rename_new_in never called
 }
@@ -72,6 +70,10 @@ claim before FileControl.rename_new_in(_, _, _, _) inside Custody.rename, Custod
 claim before Disk.open(_, mode, _) inside Custody.create, Folder.open, locks.try_lock, open_root {
   mode is :read | :write | :manage or Custody.is_in_place returned true
 }
+
+// These callers have claims of their own, which a new one wouldn't keep.
+claim never uses Custody.grant_rights except [Custody.make_writable, Custody.make_readable]
+claim never uses Custody.remove except [removal.Sweep.remove_and_count]
 
 fn main() -> u8 {
   claim if run failed _ { result == 2 }
@@ -107,6 +109,7 @@ fn run(options: Options, goal: Int) -> Summary {
       and Custody.create never called
   }
 
+  claim if fails { removal.remove never called }
   claim before removal.remove(_, tree, _, _) { survey.has_served_min_age(tree, options.min_age) }
 
   // The survey and the removal both go by the lock file that the operator named.
