@@ -282,6 +282,31 @@ test "a link that takes any folder's place, at any moment, isn't followed" with 
   )
 }
 
+// Plays a job that puts a hard link to an outside file in place of each folder that has this mode.
+// It has only an owner's rights, so it may be refused.
+fn swap_for_hard_link(mode: Int) {
+  for entry in reverse as_root(() => io.walk("root", _ => true)) {
+    path = system.any_path("root/{entry.name}")
+    if as_root(() => fixtures.mode_of(path)) != mode { continue }
+    {
+      io.rename(path, system.any_path("root/{entry.name} aside"))
+      file_details.make_hard_link("outside/file", path)
+    } catch io.Error { reason: :denied, .. } {}
+  }
+}
+
+test "a hard link that takes a folder's place, at any moment, keeps its mode" with scenarios {
+  mode = each(0, 0o555)
+  interrupt_each_operation(
+    _ => {
+      before = snapshot("outside")
+      swap_for_hard_link(mode)
+      before
+    },
+    (before, _) => { expect snapshot("outside") == before },
+  )
+}
+
 test "a folder that a job moves out of the root, at any moment, loses nothing" with scenarios {
   victim = each("job", "a", "b")
   interrupt_each_operation(

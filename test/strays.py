@@ -11,15 +11,25 @@ sys.dont_write_bytecode = True
 from helpers import clean, write
 
 RENAME_EXCHANGE = 2
+CAPABILITY_VERSION_3 = 0x20080522
+OUTSIDE_FILE = os.path.abspath("outside/inner/file")
 libc = ctypes.CDLL(None)
 processes = multiprocessing.get_context("fork")
 
 
+def drop_capabilities():
+    """Leaves this process with an owner's rights, even if it's root's."""
+    header = (ctypes.c_uint32 * 2)(CAPABILITY_VERSION_3, 0)
+    assert libc.capset(header, (ctypes.c_uint32 * 6)()) == 0
+
+
 @contextlib.contextmanager
-def strays(count, step):
+def strays(count, step, as_owner=False):
     """Keeps calling step in each of `count` processes that are in root/job, for a minute at most."""
     def repeat():
         os.chdir("root/job")
+        if as_owner:
+            drop_capabilities()
         started.wait()
         deadline = time.monotonic() + 60
         while time.monotonic() < deadline:
@@ -53,6 +63,17 @@ def swap_each_name():
     os.close(top)
 
 
+def swap_in_hard_link():
+    """Keeps swapping a hard link to an outside file with each of the cleaner's own names."""
+    top = os.open(".", os.O_RDONLY)
+    with contextlib.suppress(OSError):
+        os.link(OUTSIDE_FILE, "hard")
+    for name in os.listdir(b"."):
+        for _ in range(50 if name.startswith(b".cleaning-") else 0):
+            libc.renameat2(top, name, top, b"hard", RENAME_EXCHANGE)
+    os.close(top)
+
+
 def finish():
     code, lines = clean("--free", "1P")
     assert code == 1 and os.listdir("root") == [], lines
@@ -70,6 +91,14 @@ for _ in range(12):
         os.chmod(f"root/job/{number}", [0o755, 0o555, 0o000][number % 3])
         os.symlink(os.path.abspath("outside"), f"root/job/link {number}")
     with strays(2, swap_each_name):
+        clean("--free", "1P")
+    finish()
+    assert snapshot("outside") == before
+for _ in range(15):
+    for number in range(50):
+        os.makedirs(f"root/job/{number}/inner")
+        os.chmod(f"root/job/{number}", 0o000)
+    with strays(1, swap_in_hard_link, as_owner=True):
         clean("--free", "1P")
     finish()
     assert snapshot("outside") == before
