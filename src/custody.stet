@@ -105,20 +105,31 @@ pub fn Custody.make_writable(self) {
 // change a hard link that had just taken the name, so it's only done for a name of the cleaner's.
 fn Custody.make_readable(self, name: [u8]) {
   claim before FileControl.chmod_in(_, changed, _) {
-    changed == name
-      and name.starts_with(".cleaning-")
-      and any FileInfo.stat(at, follows_links) returned :ok(details) {
-        at == @here().handle.entry(name)
-          and not follows_links
-          and details.kind is :folder
-          and details.device == @here().details.device
-      }
+    changed.is_empty()
+      or (changed == name and name.starts_with(".cleaning-") and @is_sure_to_be_folder(name))
   }
 
   details = @here().examine(name) else fail FsError.changed
   if details.kind is not :folder { fail FsError.changed }
   if not is_private_name(name) or details.device != @here().details.device { fail FsError.denied }
   @grant_rights(name, details)
+}
+
+// Whether the current folder has been closed to writers, who alone can change what a name is, and
+// the system has said since then that this name is a folder on the same device.
+spec fn Custody.is_sure_to_be_folder(self, name: [u8]) -> Bool {
+  last FileControl.chmod_in(folder, changed, mode) returned :done
+    and @is_current(folder)
+    and changed.is_empty()
+    and (mode & 0o222) == 0
+    and after FileControl.chmod_in(_, _, _) returned _ {
+      any FileInfo.stat(at, follows_links) returned :ok(details) {
+        at == @here().handle.entry(name)
+          and not follows_links
+          and details.kind is :folder
+          and details.device == @here().details.device
+      }
+    }
 }
 
 // An empty name stands for the current folder.
