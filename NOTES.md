@@ -37,7 +37,8 @@
 - A tree is skipped, as one that couldn't be checked, if its top folder or lock file can't be read,
   or if its lock file isn't a regular file.
 - Measuring changes no mode, so without root it leaves out folders that can't be read. The dry run
-  then says "at least". Removal gives their owner the rights that it needs.
+  then says "at least". Removal gives their owner the rights that it needs. For that, the cleaner's
+  user has to own the folder above an unreadable one too.
 - A measurement or an attempt at removal enters at most 10,000 folders that were made or changed
   after the work began. The pauses between attempts are 50, 100, 200 and 400 ms.
 - A folder's listing stops after a million more names than the folder has bytes. The tree is then

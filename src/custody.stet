@@ -19,6 +19,9 @@ const private_prefix = ".cleaning-"
 // Read, write and search, for the owner.
 const owner_rights = 0o700
 
+// Write, for everyone.
+const write_rights = 0o222
+
 type Held { name: List<u8>, folder: Folder }
 
 // `held` leads from the tree's top to the current folder, and each is named in the one before.
@@ -93,26 +96,48 @@ pub fn Custody.leave(edit self) {
 // Gives the current folder's owner the rights to empty it. If that's refused, the removals may work
 // all the same, and they'll report it if they don't.
 pub fn Custody.make_writable(self) {
-  claim before FileControl.chmod_in(_, name, _) { name.is_empty() }
+  claim before FileControl.chmod_in(_, name, mode) {
+    name.is_empty() and mode == (@here().details.mode | 0o700)
+  }
 
   details = @here().details
   if (details.mode & owner_rights) != owner_rights {
-    @grant_rights("", details) catch _ {}
+    @set_mode("", details.mode | owner_rights) catch _ {}
   }
 }
 
 // A folder that can't be opened has to be changed by name. That follows no symbolic link, but would
-// change a hard link that had just taken the name, so it's only done for a name of the cleaner's.
+// change a hard link that had just taken the name. So the current folder is closed to writers
+// meanwhile, and it's only done for a name of the cleaner's.
 fn Custody.make_readable(self, name: [u8]) {
   claim before FileControl.chmod_in(_, changed, _) {
     changed.is_empty()
       or (changed == name and name.starts_with(".cleaning-") and @is_sure_to_be_folder(name))
   }
 
-  details = @here().examine(name) else fail FsError.changed
-  if details.kind is not :folder { fail FsError.changed }
-  if not is_private_name(name) or details.device != @here().details.device { fail FsError.denied }
-  @grant_rights(name, details)
+  // Nobody but a folder's owner gains a right.
+  claim before FileControl.chmod_in(_, changed, mode) {
+    if changed.is_empty() {
+      (mode & ~(@here().details.mode | 0o700)) == 0
+    } else {
+      any Folder.examine(_, _) returned some(details) { mode == (details.mode | 0o700) }
+    }
+  }
+
+  if not is_private_name(name) { fail FsError.denied }
+  usual_mode = @here().details.mode | owner_rights
+  @set_mode("", usual_mode & ~write_rights)
+  {
+    details = @here().examine(name) else fail FsError.changed
+    if details.kind is not :folder { fail FsError.changed }
+    if details.device != @here().details.device { fail FsError.denied }
+    @set_mode(name, details.mode | owner_rights)
+  } catch reason {
+    @set_mode("", usual_mode)
+    fail reason
+  }
+
+  @set_mode("", usual_mode)
 }
 
 // Whether the current folder has been closed to writers, who alone can change what a name is, and
@@ -133,14 +158,11 @@ spec fn Custody.is_sure_to_be_folder(self, name: [u8]) -> Bool {
 }
 
 // An empty name stands for the current folder.
-fn Custody.grant_rights(self, name: [u8], details: Metadata) {
-  claim before FileControl.chmod_in(_, _, mode) { mode == (details.mode | 0o700) }
+fn Custody.set_mode(self, name: [u8], mode: Int) {
   claim before FileControl.chmod_in(folder, _, _) { @was_seen_in_place() and @is_current(folder) }
 
   if not @is_in_place() { fail FsError.changed }
-  if FileControl.chmod_in(@here().handle, name, details.mode | owner_rights) is :failed(reason) {
-    fail reason
-  }
+  if FileControl.chmod_in(@here().handle, name, mode) is :failed(reason) { fail reason }
 }
 
 // Removes a file, a link or an empty folder from the current folder.

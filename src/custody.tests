@@ -107,3 +107,25 @@ test "a tree that was replaced after it was measured isn't opened" {
   io.make_folders("root/job")
   expect Custody.open(root, "job", measured) fails :changed
 }
+
+test "a folder that's closed while an unreadable one is changed gets its mode back" {
+  root = make_root()
+  file_details.chmod("root/job", 0o775)
+  io.make_folders("root/job/.cleaning-1")
+  file_details.chmod("root/job/.cleaning-1", 0o050)
+  custody = open_job(root)
+  expect custody.make_readable(".cleaning-2") fails :changed
+  expect mode_of("root/job") == 0o775
+
+  custody.make_readable(".cleaning-1")
+  expect mode_of("root/job") == 0o775 and mode_of("root/job/.cleaning-1") == 0o750
+}
+
+test "an unreadable folder keeps its mode if the one that it's in can't be closed" {
+  root = make_root()
+  io.make_folders("root/job/.cleaning-1")
+  file_details.chmod("root/job/.cleaning-1", 0)
+  FileControl.chmod_in.answer_next(:failed(:denied))
+  expect open_job(root).make_readable(".cleaning-1") fails :denied
+  expect mode_of("root/job/.cleaning-1") == 0
+}

@@ -59,7 +59,7 @@ claim before FileControl.remove_folder_in(_, _) inside Custody.remove_top {
   Custody.is_in_place returned true and FileControl.remove_folder_in never called
 }
 
-claim before FileControl.chmod_in(_, _, _) inside Custody.grant_rights {
+claim before FileControl.chmod_in(_, _, _) inside Custody.set_mode {
   Custody.is_in_place returned true and FileControl.chmod_in never called
 }
 
@@ -72,7 +72,7 @@ claim before Disk.open(_, mode, _) inside Custody.create, Folder.open, locks.try
 }
 
 // These callers have claims of their own, which a new one wouldn't keep.
-claim never uses Custody.grant_rights except [Custody.make_writable, Custody.make_readable]
+claim never uses Custody.set_mode except [Custody.make_writable, Custody.make_readable]
 claim never uses Custody.remove except [removal.Sweep.remove_and_count]
 
 fn main() -> u8 {
