@@ -338,6 +338,25 @@ test "a job that gets its lock, at any moment, keeps its tree" with scenarios {
   )
 }
 
+test "--min-age keeps a tree that's used at any moment before its turn" with scenarios {
+  with_three_jobs(() => {
+    operation = each(1..=max_operations)
+    (_, was_used) = sim.pause_at_file_operation(
+      operation,
+      1m,
+      () => run_command("root --free 17K --min-age 1h"),
+      _ => {
+        is_waiting = io.list_names("root").size == 3
+        if is_waiting { make_file("root/mid/file", 1) }
+        is_waiting
+      },
+    )
+
+    if operation == max_operations { expect was_used != true }
+    expect io.list_names("root") == if was_used == true { ["mid"] } else { ["new"] }
+  })
+}
+
 // Plays a job that's already inside the tree, and so finds its lock whatever the tree is named.
 // If it gets the lock, it returns that and the path of a file that it then made.
 fn start_work_inside_tree() -> (io.Lock, Path)? {
