@@ -112,6 +112,12 @@ fn run(options: Options, goal: Int) -> Summary {
   claim if fails { removal.remove never called }
   claim before removal.remove(_, tree, _, _) { survey.has_served_min_age(tree, options.min_age) }
 
+  // That age is from the latest measurement, and no other tree has been removed since.
+  claim before removal.remove(_, tree, _, _) {
+    last survey.inspect returned tree
+      and after removal.remove(_, _, _, _) returned _ { survey.inspect called }
+  }
+
   // The survey and the removal both go by the lock file that the operator named.
   claim before locks.try_lock(_, name) { name == system.raw_name_bytes(options.lock_name) }
   claim before Custody.create(_, name) { name == system.raw_name_bytes(options.lock_name) }
