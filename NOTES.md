@@ -27,8 +27,9 @@
 - Trees of the same age go in order of name. A stale tree goes in its turn even if it frees little.
 - A modification time that's later than the file's last change counts as that change, so a date in
   the future doesn't protect a tree. Reading a file doesn't make its tree fresher.
-- A tree's age is from when it was measured. Only its lock is checked again before it's removed.
-- The survey takes each lock for an instant, so a job that tries its lock without waiting may be
+- A tree is measured again when its turn comes, and is skipped if it's too fresh by then. The order
+  of the trees stays as the survey found it.
+- Measuring takes each lock for an instant, so a job that tries its lock without waiting may be
   refused then. A job that waits for the lock during a removal gets it when its tree has gone.
 - A tree with no lock file is given one while it's being removed. If that can't be made, as on a
   full disk, the removal stops as soon as a job makes and locks one.

@@ -2,7 +2,7 @@
 import system { Disk, Stdout }
 import ./folders { Folder }
 import ./plan { Tree }
-import ./removal
+import ./removal { Removal }
 import ./report
 import ./survey { Policy, Skip }
 
@@ -35,44 +35,62 @@ pub fn clean(root: Folder, goal: Int, policy: Policy) -> Summary {
   claim before Disk.open(at, _, _) { at is :below(_, _) }
 
   // It takes the surveyed trees in order, for as long as the goal isn't met.
-  claim before removal.remove(_, tree, _, _) {
-    bytes_freed() < goal
-      and any survey.run(_, _) returned found { found.trees.get(removal.remove.calls.size) == tree }
+  claim before check_and_remove(_, tree, _) {
+    bytes_freed() < goal and any survey.run(_, _) returned found {
+      found.trees.get(check_and_remove.calls.size) == tree
+    }
   }
 
   claim if succeeds { result.bytes == bytes_freed() }
   claim if succeeds and result.bytes < goal {
-    any survey.run(_, _) returned found { removal.remove.calls.size == found.trees.size }
+    any survey.run(_, _) returned found { check_and_remove.calls.size == found.trees.size }
   }
 
   var summary = Summary {}
   trees = find_trees(root, policy, edit summary)
-  summary.remove_in_order(root, trees, goal, policy.lock_name)
+  summary.remove_in_order(root, trees, goal, policy)
   say(report.total("freed", summary.bytes, goal))
   summary
 }
 
 // Goes by the space that each removal gave back, and not by the estimate. So a tree that has been
 // locked or has shrunk since the survey is made up for by the next one.
-fn Summary.remove_in_order(edit self, root: Folder, trees: [Tree], goal: Int, lock_name: [u8]) {
-  claim before removal.remove(_, tree, _, _) {
-    trees.get(removal.remove.calls.size) == tree and old @bytes + bytes_freed() < goal
+fn Summary.remove_in_order(edit self, root: Folder, trees: [Tree], goal: Int, policy: Policy) {
+  claim before check_and_remove(_, tree, _) {
+    trees.get(check_and_remove.calls.size) == tree and old @bytes + bytes_freed() < goal
   }
 
   claim @bytes == old @bytes + bytes_freed()
-  claim @bytes >= goal or removal.remove.calls.size == trees.size
+  claim @bytes >= goal or check_and_remove.calls.size == trees.size
 
   for at, tree in trees {
-    invariant removal.remove.calls.size == at and @bytes == old @bytes + bytes_freed()
+    invariant check_and_remove.calls.size == at and @bytes == old @bytes + bytes_freed()
 
     if @bytes >= goal { break }
-    @record(tree, removal.remove(root, tree, lock_name))
+    @record(tree, check_and_remove(root, tree, policy))
   }
 }
 
-spec fn bytes_freed() -> Int { removal.remove.calls.sum(call => call.result?.bytes else 0) }
+spec fn bytes_freed() -> Int {
+  check_and_remove.calls.sum(call => call.result?.bytes else 0)
+}
 
-fn Summary.record(edit self, tree: Tree, done: removal.Removal) {
+// The survey may be minutes old by a tree's turn, and a job may have used the tree since.
+fn check_and_remove(root: Folder, surveyed: Tree, policy: Policy) -> Removal {
+  claim before removal.remove(_, tree, _, _) { tree.top == surveyed.top }
+  claim removal.remove.calls.size <= 1
+  claim removal.remove returned result
+    or (removal.remove never called and result.outcome is :skipped(_) and result.bytes == 0)
+
+  tree = survey.inspect(root, surveyed.name, policy) catch why {
+    return Removal { outcome: :skipped(why) }
+  }
+
+  if tree.top != surveyed.top { return Removal { outcome: :skipped(:replaced) } }
+  removal.remove(root, tree, policy.lock_name)
+}
+
+fn Summary.record(edit self, tree: Tree, done: Removal) {
   claim before report.removed(_, _) { done.outcome is :removed }
   claim if done.outcome is :unfinished(_, _) { report.unfinished called and @has_trouble }
 

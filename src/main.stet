@@ -74,6 +74,7 @@ claim before Disk.open(_, mode, _) inside Custody.create, Folder.open, locks.try
 // These callers have claims of their own, which a new one wouldn't keep.
 claim never uses Custody.set_mode except [Custody.make_writable, Custody.make_readable]
 claim never uses Custody.remove except [removal.Sweep.remove_and_count]
+claim never uses removal.remove except [cleaner.check_and_remove]
 
 fn main() -> u8 {
   claim if run failed _ { result == 2 }

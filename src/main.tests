@@ -195,7 +195,7 @@ test "what an earlier run left goes first, however fresh it looks" with scenario
 }
 
 // More file operations than any run that's interrupted here makes.
-const max_operations = 190
+const max_operations = 220
 
 // Runs the cleaner on one job, and calls `interrupt` before each of its file operations in turn.
 // `check` gets what that returned, once the cleaner has ended.

@@ -65,7 +65,7 @@ pub fn run(root: Folder, policy: Policy) -> Survey {
 }
 
 // Fails with a Skip if the tree is to be left alone.
-fn inspect(root: Folder, name: [u8], policy: Policy) -> Tree {
+pub fn inspect(root: Folder, name: [u8], policy: Policy) -> Tree {
   claim if succeeds { result.is_leftover == name.starts_with(".cleaning-") }
   claim if succeeds { has_served_min_age(result, policy.min_age) }
 
