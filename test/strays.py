@@ -8,8 +8,9 @@ import sys
 import time
 
 sys.dont_write_bytecode = True
-from helpers import clean, write
+from helpers import clean, total_bytes, write
 
+MIB = 1 << 20
 RENAME_EXCHANGE = 2
 CAPABILITY_VERSION_3 = 0x20080522
 OUTSIDE_FILE = os.path.abspath("outside/inner/file")
@@ -115,11 +116,15 @@ def refill():
 # The cleaner may get in between two writes, but it mustn't say so unless the tree is really gone.
 for _ in range(2):
     os.makedirs("root/job")
+    write("root/job/output", 4 * MIB)
     with strays(6, refill):
         time.sleep(0.2)
         code, lines = clean("--free", "1")
         left = os.listdir("root")
     print(lines[0])
+
+    # The strays' 256 folders never hold much over 2 MiB, however often they're emptied.
+    assert total_bytes(lines) < 7 * MIB, lines
     if left:
         assert code == 3 and lines[0].startswith('unfinished "job"'), lines
         assert lines[0].endswith(f'it keeps refilling; the rest is in "{left[0]}"'), lines
