@@ -188,6 +188,70 @@ test "a removal that fails once is tried again" {
   expect remove_job() == Removal { outcome: :removed, bytes: 4 * folder_bytes }
 }
 
+type Pages = Int where 0 <= it <= 4
+type Refills = List<Pages> where it.size <= 14
+
+// Plays a stray process that writes each "output" file again as soon as it's removed, with the next
+// of these sizes, until they run out.
+type Rewriter { sizes: List<Pages> }
+
+Rewriter is FileControl {
+  fn remove_in(edit self, folder: OpenFile, name: [u8]) -> FileControl.remove_in {
+    result = FileControl.remove_in(folder, name)
+    if name == "output" and @sizes.pop() is some(pages) {
+      :ok(file) = Disk.open(folder.entry(name), :create_new, :default) else panic("it's there")
+      _ = Disk.write_at(file, 0, List.filled(pages * 4096, u8('x')))
+    }
+
+    result
+  }
+
+  forward reopen,
+    check_write_access_in,
+    open_append,
+    append,
+    set_crash_log,
+    set_crash_file,
+    make_pipe_in,
+    remove_folder_in,
+    rename_new_in,
+    swap_in,
+    link_in,
+    symlink_in,
+    any_link_in,
+    chmod_in,
+    chown_in,
+    set_times_in,
+    flock,
+    sync_filesystem,
+    send_to_drive,
+    set_attribute,
+    clone_file
+}
+
+fn space_in_root() -> Int {
+  root = io.Folder.open_to_read("root")
+  root
+    .walk("", _ => true)
+    .sum(entry => (file_details.metadata_in(root, entry.name)?.blocks else 0) * block)
+}
+
+test "a tree frees just what it shrinks by, however it's refilled" (pages: Pages, sizes: Refills) {
+  io.make_folders("root/job/a")
+  for path in ["output", "a/output"] { make_file(system.any_path("root/job/{path}"), pages * 4096) }
+
+  make_file("root/job/twice", 4096)
+  before = space_in_root()
+
+  // More names for a file add no space, whether its first is inside or outside.
+  make_file("outside", 65536)
+  file_details.make_hard_link("root/job/twice", "root/job/a/twice")
+  file_details.make_hard_link("outside", "root/job/kept")
+
+  done = with FileControl = Rewriter { sizes } { remove_job() }
+  expect done.bytes == max(before - space_in_root(), 0)
+}
+
 // Every rename fails until `removals` things have been removed. A job that's waiting for space
 // makes its lock file and locks it then.
 type FullDisk { removals: Int, has_waiting_job: Bool = false, job_lock: OpenFile? = none }
