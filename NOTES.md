@@ -44,6 +44,8 @@
   after the work began. The pauses between attempts are 50, 100, 200 and 400 ms.
 - A folder's listing stops after a million more names than the folder has bytes. The tree is then
   partly measured, or gets another attempt. If it's the root's listing, the run exits with 2.
+- A tree that takes more than one attempt counts for no more than it has shrunk by. If it could only
+  be partly measured, all that was removed counts, even what was written meanwhile.
 - An unfinished tree stays under its `.cleaning-` name, with its folders rearranged, and the run goes
   on to the next tree. Any tree with such a name counts as a leftover, and `--min-age` doesn't keep it.
 - If a removed tree's name is back in the root, it's reported as unfinished and left alone, since it

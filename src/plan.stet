@@ -67,6 +67,14 @@ pub fn estimate(trees: [Tree], goal: Int) -> List<Size> {
   gains
 }
 
+// The space that would come back if this tree alone were removed.
+pub fn space_in(tree: Tree) -> Size {
+  claim result == tree.usage.own_bytes + shared_space(tree.usage.shared)
+
+  var ledger = Ledger {}
+  tree.usage.own_bytes + ledger.remove_names(tree.usage.shared)
+}
+
 // How many names of each shared file have gone so far.
 type Ledger { counts: Map<FileKey, Int> = Map(), gone: ProofOnly<[SharedName]> = proof_only([]) }
   claim every file: FileKey { (@counts.get(file) else 0) == count_of(file, @gone) }

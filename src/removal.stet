@@ -6,6 +6,7 @@ import ./allowance { Allowance, usual_new_folders, usual_new_names }
 import ./custody { Custody }
 import ./folders { Folder }
 import ./locks
+import ./measure
 import ./plan { Tree }
 import ./survey { Skip }
 
@@ -38,6 +39,7 @@ type Sweep {
   hoisted: List<List<u8>> = [],
   bytes: Size = 0,
   first_failure: Obstacle? = none,
+  has_retried: Bool = false,
 }
 
 pub fn remove(
@@ -66,11 +68,26 @@ pub fn remove(
   }
 
   sweep.attempt_with_retries() catch obstacle {
-    outcome = Outcome.unfinished(obstacle, left_as: sweep.custody.top_name())
-    return Removal { outcome, bytes: sweep.bytes }
+    left_as = sweep.custody.top_name()
+    left = space_left(root, left_as, new_folders, new_names)
+    return Removal { outcome: :unfinished(obstacle, left_as), bytes: sweep.net_bytes(tree, left) }
   }
 
-  Removal { outcome: outcome_at(root, tree.name), bytes: sweep.bytes }
+  Removal { outcome: outcome_at(root, tree.name), bytes: sweep.net_bytes(tree, 0) }
+}
+
+// The space that an unfinished tree still holds, or 0 if it can't be measured.
+fn space_left(root: Folder, name: [u8], new_folders: Size, new_names: Size) -> Size {
+  plan.space_in(measure.tree(name, root.open(name), new_folders, new_names)) catch _ { 0 }
+}
+
+// Each retry removes what has been written since the attempt before, which gives back nothing that
+// the disk was short of. So a tree that needed one counts for no more than it has shrunk by.
+fn Sweep.net_bytes(self, measured: Tree, left: Size) -> Size {
+  claim result <= @bytes
+
+  if not @has_retried or measured.is_partly_measured { return @bytes }
+  (plan.space_in(measured) - left).clamp(0, @bytes)
 }
 
 // A process that writes by full paths may have made the tree again. That could as well be a new job
@@ -153,6 +170,7 @@ fn Sweep.attempt_with_retries(edit self) {
 
   for pause in retry_pauses {
     @attempt() catch :refilling | :stuck(_, _) {
+      @has_retried = true
       _ = tasks.sleep(pause)
       continue
     }

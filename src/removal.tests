@@ -333,3 +333,11 @@ test "a job that makes its lock file once a full disk has room loses nothing mor
 
   expect ["x", "y", "z"].count(name => io.exists("{folder}/{name}")) == 2
 }
+
+test "a retry doesn't lose the space in a folder that couldn't be measured" {
+  io.make_folders("root/job/shut")
+  make_file("root/job/shut/file", 65536)
+  file_details.chmod("root/job/shut", 0)
+  FileControl.remove_in.answer_next(:failed(:busy))
+  expect remove_job() == Removal { outcome: :removed, bytes: 2 * folder_bytes + 65536 }
+}
