@@ -161,6 +161,16 @@ test "files and links in the root aren't trees, and nor is lost+found" with scen
   })
 }
 
+test "an entry in the root that can't be examined doesn't stop the run" with scenarios {
+  with_three_jobs(() => {
+    main_host().edit_disk(disk => disk.denied.push("root/old"))
+    result = run_command("root --free 1")
+    expect result.exit_code == 3
+    expect result.stdout.lines()[0] == `skipped "old": can't read it: access is denied`
+    expect io.list_names("root") == ["new", "old"]
+  })
+}
+
 test "a run that can't start exits with 2" with scenarios {
   with_three_jobs(() => {
     for (arguments, message) in [
