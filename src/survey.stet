@@ -40,6 +40,9 @@ pub data Survey { trees: List<Tree>, skipped: List<Skipped> }
 pub data EndlessRoot {}
 
 pub fn run(root: Folder, policy: Policy) -> Survey {
+  // Only the root itself can stop the survey, and nothing that's in it.
+  claim if fails { Folder.examine never called and Folder.open never called }
+
   claim if succeeds { plan.is_stalest_first(result.trees) }
   claim if succeeds {
     every inspect(_, _, _) returned tree { result.trees.has(tree) }
