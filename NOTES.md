@@ -36,7 +36,7 @@
 - If a job gets a tree's lock once its removal has begun, the tree is reported as unfinished.
 - A tree is skipped if it has a mount or a btrfs subvolume in it.
 - A tree is skipped, as one that couldn't be checked, if its top folder or lock file can't be read,
-  or if its lock file isn't a regular file.
+  or if its lock file isn't a regular file. So is any name in the root that can't be examined.
 - Measuring changes no mode, so without root it leaves out folders that can't be read. The dry run
   then says "at least". Removal gives their owner the rights that it needs. For that, the cleaner's
   user has to own the folder above an unreadable one too.

@@ -57,14 +57,22 @@ pub fn run(root: Folder, policy: Policy) -> Survey {
 
   var trees = List<Tree>(), skipped = List<Skipped>()
   for name in listing.names.sorted() {
-    details = root.examine(name) else continue
-
-    // The root is often a disk of its own, and lost+found then belongs to fsck.
-    if details.kind is not :folder or name == "lost+found".bytes { continue }
-    trees.push(inspect(root, name, policy)) catch why { skipped.push(Skipped { name, why }) }
+    {
+      if is_tree(root, name) { trees.push(inspect(root, name, policy)) }
+    } catch why {
+      skipped.push(Skipped { name, why })
+    }
   }
 
   Survey { trees: plan.stalest_first(trees), skipped }
+}
+
+// Fails with a Skip if it can't tell, as for a mount whose server has gone.
+fn is_tree(root: Folder, name: [u8]) -> Bool {
+  // The root is often a disk of its own, and lost+found then belongs to fsck.
+  if name == "lost+found".bytes { return false }
+  details = root.examine(name) catch reason { fail Skip.unreadable(reason) }
+  details?.kind == :folder
 }
 
 // Fails with a Skip if the tree is to be left alone.
