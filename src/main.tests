@@ -204,6 +204,17 @@ test "what an earlier run left goes first, however fresh it looks" with scenario
   })
 }
 
+test "a job whose name only looks like a leftover's is a tree like any other" with scenarios {
+  suffix = each("", "service", "0123456789abcde", "0123456789abcdef0", "0123456789abcdeg")
+  with_three_jobs(() => {
+    name = ".cleaning-{suffix}"
+    io.make_folders("root/{name}")
+    expect run_command("root --free 1").stdout.starts_with(`removed "old"`)
+    _ = run_command("root --free 1G --min-age 1h")
+    expect io.list_names("root") == [name]
+  })
+}
+
 // More file operations than any run that's interrupted here makes.
 const max_operations = 220
 
