@@ -77,7 +77,7 @@ fn is_tree(root: Folder, name: [u8]) -> Bool {
 
 // Fails with a Skip if the tree is to be left alone.
 pub fn inspect(root: Folder, name: [u8], policy: Policy) -> Tree {
-  claim if succeeds { result.is_leftover == name.starts_with(".cleaning-") }
+  claim if succeeds { result.is_leftover == could_be_leftover(name) }
   claim if succeeds { has_served_min_age(result, policy.min_age) }
 
   top = root.open(name) catch reason { fail Skip.of(reason) }
@@ -112,6 +112,12 @@ spec fn is_old_enough(tree: Tree, min_age: Duration, now: Moment) -> Bool {
 
 // Whether --min-age lets this tree go, by a time that the clock has shown.
 pub spec fn has_served_min_age(tree: Tree, min_age: Duration) -> Bool {
-  tree.name.starts_with(".cleaning-")
-    or any Clock.now() returned now { is_old_enough(tree, min_age, now) }
+  could_be_leftover(tree.name) or any Clock.now() returned now { is_old_enough(tree, min_age, now) }
+}
+
+// Whether an earlier run could have given a tree this name.
+spec fn could_be_leftover(name: [u8]) -> Bool {
+  name.size == 26
+    and name.starts_with(".cleaning-")
+    and every at in 10..26 { name[at] is '0'..='9' | 'a'..='f' }
 }
