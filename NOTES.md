@@ -47,7 +47,8 @@
 - A tree that takes more than one attempt counts for no more than it has shrunk by. If it could only
   be partly measured, all that was removed counts, even what was written meanwhile.
 - An unfinished tree stays under its `.cleaning-` name, with its folders rearranged, and the run goes
-  on to the next tree. Any tree with such a name counts as a leftover, and `--min-age` doesn't keep it.
+  on to the next tree. Any tree that's named `.cleaning-` and 16 hex digits counts as a leftover, and
+  `--min-age` doesn't keep it.
 - If a removed tree's name is back in the root, it's reported as unfinished and left alone, since it
   may be a new job's.
 - While folders can't be renamed, as on a full disk, removal reaches 64 levels down.

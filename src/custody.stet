@@ -14,7 +14,9 @@ import unix { FileControl, FileInfo, Metadata }
 import ./folders { Folder }
 import ./plan { FileKey }
 
+// A private name is this prefix, and then this many random bytes in hex.
 const private_prefix = ".cleaning-"
+const random_bytes = 8
 
 // Read, write and search, for the owner.
 const owner_rights = 0o700
@@ -224,7 +226,7 @@ fn Custody.rename(self, from: Folder, name: [u8], to: Folder) -> List<u8> {
     @was_seen_in_place() and @is_root_or_held(source) and @is_root_or_held(destination)
   }
 
-  private_name = concat([private_prefix, codec.hex(Random.bytes(8))])
+  private_name = concat([private_prefix, codec.hex(Random.bytes(random_bytes))])
   if not @is_in_place() { fail FsError.changed }
   if FileControl.rename_new_in(from.handle, name, to.handle, private_name) is :failed(reason) {
     fail reason
@@ -243,4 +245,8 @@ pub fn Custody.create(self, name: [u8]) {
   if Disk.open(@top().handle.entry(name), :create_new, :default) is :failed(reason) { fail reason }
 }
 
-pub fn is_private_name(name: [u8]) -> Bool { name.starts_with(private_prefix) }
+// A job's own name may have the prefix too, so the rest has to fit as well.
+pub fn is_private_name(name: [u8]) -> Bool {
+  suffix = name.strip_prefix(private_prefix) else return false
+  suffix.size == 2 * random_bytes and suffix.all(c => c is '0'..='9' | 'a'..='f')
+}

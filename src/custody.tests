@@ -77,19 +77,19 @@ test "a hard link that takes an unreadable folder's private name keeps its mode"
   root = make_root()
   make_file("outside", 1)
   file_details.chmod("outside", 0o400)
-  file_details.make_hard_link("outside", "root/job/.cleaning-1")
-  expect open_job(root).make_readable(".cleaning-1") fails :changed
+  file_details.make_hard_link("outside", "root/job/.cleaning-1111111111111111")
+  expect open_job(root).make_readable(".cleaning-1111111111111111") fails :changed
   expect mode_of("outside") == 0o400
 }
 
 test "an unreadable mount keeps its mode" {
   root = make_root()
-  io.make_folders("root/job/.cleaning-1")
-  Fs.mount("root/job/.cleaning-1")
-  file_details.chmod("root/job/.cleaning-1", 0)
+  io.make_folders("root/job/.cleaning-1111111111111111")
+  Fs.mount("root/job/.cleaning-1111111111111111")
+  file_details.chmod("root/job/.cleaning-1111111111111111", 0)
   var custody = open_job(root)
-  expect custody.enter(".cleaning-1") fails :denied
-  expect mode_of("root/job/.cleaning-1") == 0
+  expect custody.enter(".cleaning-1111111111111111") fails :denied
+  expect mode_of("root/job/.cleaning-1111111111111111") == 0
 }
 
 test "only a folder's owner gains rights" {
@@ -111,21 +111,21 @@ test "a tree that was replaced after it was measured isn't opened" {
 test "a folder that's closed while an unreadable one is changed gets its mode back" {
   root = make_root()
   file_details.chmod("root/job", 0o775)
-  io.make_folders("root/job/.cleaning-1")
-  file_details.chmod("root/job/.cleaning-1", 0o050)
+  io.make_folders("root/job/.cleaning-1111111111111111")
+  file_details.chmod("root/job/.cleaning-1111111111111111", 0o050)
   custody = open_job(root)
-  expect custody.make_readable(".cleaning-2") fails :changed
+  expect custody.make_readable(".cleaning-2222222222222222") fails :changed
   expect mode_of("root/job") == 0o775
 
-  custody.make_readable(".cleaning-1")
-  expect mode_of("root/job") == 0o775 and mode_of("root/job/.cleaning-1") == 0o750
+  custody.make_readable(".cleaning-1111111111111111")
+  expect mode_of("root/job") == 0o775 and mode_of("root/job/.cleaning-1111111111111111") == 0o750
 }
 
 test "an unreadable folder keeps its mode if the one that it's in can't be closed" {
   root = make_root()
-  io.make_folders("root/job/.cleaning-1")
-  file_details.chmod("root/job/.cleaning-1", 0)
+  io.make_folders("root/job/.cleaning-1111111111111111")
+  file_details.chmod("root/job/.cleaning-1111111111111111", 0)
   FileControl.chmod_in.answer_next(:failed(:denied))
-  expect open_job(root).make_readable(".cleaning-1") fails :denied
-  expect mode_of("root/job/.cleaning-1") == 0
+  expect open_job(root).make_readable(".cleaning-1111111111111111") fails :denied
+  expect mode_of("root/job/.cleaning-1111111111111111") == 0
 }
