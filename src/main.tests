@@ -397,6 +397,28 @@ test "a job that gets the lock from inside the tree, at any moment, keeps its wo
   )
 }
 
+fn count_files_in_root() -> Int {
+  as_root(() => io.walk("root", _ => true)).count(entry => last_name(entry.name) == "file")
+}
+
+// Plays a job that's inside the tree, and deletes the lock file to lock a new one. If it gets the
+// lock, it returns that and how many files the tree then had.
+fn break_lock_inside_tree() -> (io.Lock, Int)? {
+  [tree] = io.list_names("root") else return none
+  path: Path = "root/{tree}/.lock"
+  as_root(() => {
+    io.remove(path)
+    (io.lock(path), count_files_in_root())
+  })
+}
+
+test "a job that locks a new lock file, at any moment, loses one more file at most" with scenarios {
+  interrupt_each_operation(
+    _ => break_lock_inside_tree(),
+    (job, _) => if job is some((_, files)) { expect count_files_in_root() >= files - 1 },
+  )
+}
+
 test "a new job that takes the tree's name, at any moment, keeps its tree" with scenarios {
   interrupt_each_operation(
     _ => {
