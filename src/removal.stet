@@ -262,7 +262,7 @@ fn Sweep.names_here(edit self, folder_name: [u8]) -> List<List<u8>> {
 
 fn Sweep.remove_and_count(edit self, name: [u8], details: Metadata) {
   claim before FileControl.remove_in(_, _) {
-    old @lock is not none
+    Sweep.has_lock returned true
       or FileInfo.stat((old @custody).top().handle.entry(old @lock_name), _) returned :failed(
         :missing
       )
