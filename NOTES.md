@@ -32,7 +32,7 @@
 - Measuring takes each lock for an instant, so a job that tries its lock without waiting may be
   refused then. A job that waits for the lock during a removal gets it when its tree has gone.
 - A tree with no lock file is given one while it's being removed. If that can't be made, as on a
-  full disk, the removal stops as soon as a job makes and locks one.
+  full disk, or is deleted, the removal stops as soon as a job makes and locks one.
 - If a job gets a tree's lock once its removal has begun, the tree is reported as unfinished.
 - A tree is skipped if it has a mount or a btrfs subvolume in it.
 - A tree is skipped, as one that couldn't be checked, if its top folder or lock file can't be read,

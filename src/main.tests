@@ -216,7 +216,7 @@ test "a job whose name only looks like a leftover's is a tree like any other" wi
 }
 
 // More file operations than any run that's interrupted here makes.
-const max_operations = 220
+const max_operations = 230
 
 // Runs the cleaner on one job, and calls `interrupt` before each of its file operations in turn.
 // `check` gets what that returned, once the cleaner has ended.

@@ -160,9 +160,10 @@ fn Sweep.has_lock(self) -> Bool {
 }
 
 // The removal itself makes room on a full disk, so a job may soon make the lock file that the
-// cleaner couldn't. The next attempt finds out whether it's locked.
+// cleaner couldn't. A job may also replace the one that the cleaner holds. The next attempt finds
+// out whether the new one is locked.
 fn Sweep.has_new_lock_file(self) -> Bool {
-  @lock is none and @custody.top().examine(@lock_name) is not none
+  not @has_lock() and @custody.top().examine(@lock_name) is not none
 }
 
 fn Sweep.attempt_with_retries(edit self) {
