@@ -343,6 +343,19 @@ test "a folder that a job moves out of the root, at any moment, loses nothing" w
   )
 }
 
+test "a tree that's made read-only, at any moment, is removed all the same" with scenarios {
+  interrupt_each_operation(
+    _ => as_root(() => {
+      for entry in io.walk("root", _ => true) {
+        file_details.chmod(system.any_path("root/{entry.name}"), 0o555)
+      }
+    }),
+    (_, result) => {
+      expect result.stdout.starts_with(`removed "job"`) and io.list_names("root") == []
+    },
+  )
+}
+
 test "a job that gets its lock, at any moment, keeps its tree" with scenarios {
   (name, options) = each((".lock", ""), ("busy", "--lock-name busy"))
   interrupt_each_operation(
