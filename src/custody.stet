@@ -99,10 +99,13 @@ pub fn Custody.leave(edit self) {
 // all the same, and they'll report it if they don't.
 pub fn Custody.make_writable(self) {
   claim before FileControl.chmod_in(_, name, mode) {
-    name.is_empty() and mode == (@here().details.mode | 0o700)
+    name.is_empty()
+      and any FileInfo.stat_of(folder) returned :ok(details) {
+        @is_current(folder) and mode == (details.mode | 0o700)
+      }
   }
 
-  details = @here().details
+  details = folders.details_of(@here().handle) catch _ { return }
   if (details.mode & owner_rights) != owner_rights {
     @set_mode("", details.mode | owner_rights) catch _ {}
   }

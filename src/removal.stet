@@ -193,6 +193,7 @@ fn Sweep.attempt(edit self) {
   @first_failure = none
   @budget.renew()
   @hold_lock() catch why { fail Obstacle.lock(why) }
+  @custody.make_writable()
   {
     for name in @names_in_top() { @clear(name) }
     while @hoisted.pop() is some(name) {
