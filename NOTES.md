@@ -7,6 +7,17 @@
   `job.lock`.
 - **What if the request can't be met?** Here every tree that may be removed is removed, and the run
   reports the shortfall. The other reading is to remove nothing.
+- **May the cleaner change a mode to look at a lock?** Here it doesn't, since the job may be live. So
+  without root, a tree whose top can't be read and searched, as after `chmod -R 444`, is skipped in
+  every run. The other choice is to open it up, look, and put the mode back.
+- **Should `--min-age` keep a tree that can't all be read?** Here it goes by what was seen, so a file
+  that was just rewritten in an unreadable folder doesn't protect its tree. The other choice is to
+  keep every such tree, which a run with `--min-age` and without root could then never remove.
+- **Is a fresh copy of old files a fresh tree?** Here it isn't: `cp -a` and `tar` keep the old dates,
+  so until a job writes in it or locks it, it can go in spite of `--min-age`. The other choice is to
+  go by the time of the last change, which a chmod or a new hard link would also make fresh.
+- **Does a file that a process has open give its space back?** Here it's counted, though the space
+  only returns when it's closed. Leaving it out takes a search of /proc, and would cost more trees.
 
 ## What must always hold
 1. Nothing outside the root is deleted or has its permissions changed, whatever is swapped or moved
@@ -34,7 +45,8 @@
 - A tree with no lock file is given one while it's being removed. If that can't be made, as on a
   full disk, or is deleted, the removal stops as soon as a job makes and locks one.
 - If a job gets a tree's lock once its removal has begun, the tree is reported as unfinished.
-- A tree is skipped if it has a mount or a btrfs subvolume in it.
+- A tree is skipped if it has a mounted folder or a btrfs subvolume in it. A mounted file isn't
+  noticed: it's in the estimate, and its tree is removed around it and reported as unfinished.
 - A tree is skipped, as one that couldn't be checked, if its top folder or lock file can't be read,
   or if its lock file isn't a regular file. So is any name in the root that can't be examined.
 - Measuring changes no mode, so without root it leaves out folders that can't be read. The dry run
