@@ -171,6 +171,18 @@ test "an entry in the root that can't be examined doesn't stop the run" with sce
   })
 }
 
+test "a run in a read-only root doesn't make its trees look fresh" with scenarios {
+  with_three_jobs(() => {
+    file_details.chmod("root", 0o555)
+    expect run_command("root --free 1").stdout.lines()[0]
+      == `skipped "old": can't rename it: access is denied`
+
+    file_details.chmod("root", 0o755)
+    expect run_command("root --free 1 --min-age 1h").exit_code == 0
+    expect io.list_names("root") == ["mid", "new"]
+  })
+}
+
 test "a run that can't start exits with 2" with scenarios {
   with_three_jobs(() => {
     for (arguments, message) in [
