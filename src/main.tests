@@ -183,6 +183,30 @@ test "a run in a read-only root doesn't make its trees look fresh" with scenario
   })
 }
 
+type LockFile = absent | free | held | folder
+
+test "a tree that's skipped keeps its names, modes and age, whatever the reason" with scenarios {
+  root_mode = each(0o755, 0o555)
+  top_mode = each(0..8) * 0o100
+  lock_file = each(LockFile.all)
+  min_age = each("0s", "999999h")
+  with_three_jobs(() => {
+    if lock_file is :free { make_file("root/old/.lock", 0) }
+    if lock_file is :folder { io.make_folders("root/old/.lock") }
+    _lock = if lock_file is :held { some(hold_lock("root/old/.lock")) } else { none }
+    set_day("old", 1)
+    file_details.chmod("root/old", top_mode)
+    file_details.chmod("root", root_mode)
+    before = (snapshot("root/old"), io.stat("root/old")?.modified)
+
+    if run_command("root --free 1G --min-age {min_age}").stdout.contains(`skipped "old"`) {
+      expect (snapshot("root/old"), io.stat("root/old")?.modified) == before
+    } else {
+      expect io.list_names("root") == []
+    }
+  })
+}
+
 test "a run that can't start exits with 2" with scenarios {
   with_three_jobs(() => {
     for (arguments, message) in [
