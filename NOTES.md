@@ -44,6 +44,7 @@
   refused then. A job that waits for the lock during a removal gets it when its tree has gone.
 - A tree with no lock file is given one while it's being removed. If that can't be made, as on a
   full disk, or is deleted, the removal stops as soon as a job makes and locks one.
+- If the root can't be written, each tree is skipped as it is, without being given a lock file.
 - If a job gets a tree's lock once its removal has begun, the tree is reported as unfinished.
 - A tree is skipped if it has a mounted folder or a btrfs subvolume in it. A mounted file isn't
   noticed: it's in the estimate, and its tree is removed around it and reported as unfinished.

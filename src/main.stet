@@ -39,6 +39,7 @@ claim never uses files except [
   FileInfo.read_names,
   FileInfo.real_path_of,
   Disk.is_locked,
+  FileControl.check_write_access_in,
   io.Folder.open_to_edit,
   Disk.open,
   Disk.lock,

@@ -103,6 +103,12 @@ fn outcome_at(root: Folder, name: [u8]) -> Outcome {
 // Locks the tree and takes it away from its name. Fails with a Skip.
 fn begin(root: Folder, tree: Tree, lock_name: [u8], budget: Allowance) -> Sweep {
   opened = Custody.open(root, tree.name, tree.top) catch reason { fail Skip.of(reason) }
+
+  // Locking may make a file, and a tree that then couldn't be renamed would be left looking fresh.
+  if FileControl.check_write_access_in(root.handle, "", false) is :failed(reason) {
+    fail Skip.immovable(reason)
+  }
+
   var sweep = Sweep { custody: opened, lock_name, budget }
   sweep.hold_lock()
   sweep.custody.rename_top() catch reason {
