@@ -18,6 +18,15 @@
   go by the time of the last change, which a chmod or a new hard link would also make fresh.
 - **Does a file that a process has open give its space back?** Here it's counted, though the space
   only returns when it's closed. Leaving it out takes a search of /proc, and would cost more trees.
+- **What does a refilling tree count for, if it can't all be measured?** Here all that was removed
+  counts, refills too, so a tree of 4 MiB that shrank by 1 can be said to have freed 16. The run may
+  then stop early, with exit code 3. The other choice is to guess low, which can cost more trees.
+- **How deep must removal go while folders can't be renamed, as on a full disk?** Here it's 64 levels,
+  and a deeper tree is unfinished until there's room. Going further takes a weaker or a much slower
+  check that each folder is still in the root.
+- **Does a folder that's moved out as it's being emptied count as outside?** Here it does from the
+  next check on, so the one call in between can still change it (see README.md). Closing that gap
+  takes a root that's a mount of its own, which no rename can leave. The cleaner doesn't ask for one.
 
 ## What must always hold
 1. Nothing outside the root is deleted or has its permissions changed, whatever is swapped or moved
@@ -42,6 +51,7 @@
   of the trees stays as the survey found it.
 - Measuring takes each lock for an instant, so a job that tries its lock without waiting may be
   refused then. A job that waits for the lock during a removal gets it when its tree has gone.
+- A lease on a lock file holds the run up until Linux breaks it, which usually takes 45 s.
 - A tree with no lock file is given one while it's being removed. If that can't be made, as on a
   full disk, or is deleted, the removal stops as soon as a job makes and locks one.
 - If the root can't be written, each tree is skipped as it is, without being given a lock file.
@@ -57,12 +67,11 @@
   after the work began. The pauses between attempts are 50, 100, 200 and 400 ms.
 - A folder's listing stops after a million more names than the folder has bytes. The tree is then
   partly measured, or gets another attempt. If it's the root's listing, the run exits with 2.
-- A tree that takes more than one attempt counts for no more than it has shrunk by. If it could only
-  be partly measured, all that was removed counts, even what was written meanwhile.
+- A tree that takes more than one attempt counts for no more than it has shrunk by, if it could all
+  be measured.
 - An unfinished tree stays under its `.cleaning-` name, with its folders rearranged, and the run goes
   on to the next tree. Any tree that's named `.cleaning-` and 16 hex digits counts as a leftover, and
   `--min-age` doesn't keep it.
 - If a removed tree's name is back in the root, it's reported as unfinished and left alone, since it
   may be a new job's.
-- While folders can't be renamed, as on a full disk, removal reaches 64 levels down.
 - Measuring needs a limit of at least 10 open files, and is slow on very deep trees below about 16.
