@@ -2,6 +2,7 @@
 import os
 import shutil
 import subprocess
+import sys
 
 # Root ignores modes, so it gives up that power for the run, and is then refused as any owner is.
 AS_OWNER = []
@@ -15,6 +16,13 @@ def clean(*arguments, prefix=()):
     done = subprocess.run(command, capture_output=True, text=True, timeout=240)
     assert done.stderr == "", done.stderr
     return done.returncode, done.stdout.splitlines()
+
+
+def skip(reason):
+    """Ends a script that can't run on this machine."""
+    with open(os.environ["SKIP_FILE"], "w") as file:
+        file.write(reason)
+    sys.exit(0)
 
 
 def total_bytes(lines):
