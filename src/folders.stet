@@ -1,6 +1,6 @@
 // Looks at folders through open descriptors, one name at a time. Nothing here follows a link or
 // makes a change. Calls fail with an FsError.
-import system { Disk, FsError, OpenFile }
+import system { Disk, FileTime, FsError, OpenFile }
 import unix { FileInfo, Metadata }
 import ./plan { FileKey }
 
@@ -32,6 +32,17 @@ pub fn Folder.key(self) -> FileKey {
   claim result.device == @details.device and result.inode == @details.inode
 
   key_of(@details)
+}
+
+// Whether the system has been asked when this folder was made, and named no time after this one.
+pub spec fn Folder.was_made_by(self, time: FileTime) -> Bool {
+  any FileInfo.id_of(asked) returned answer {
+    asked.id() == @handle.id() and match answer {
+      :ok(identity) => if identity.created is some(nanos) { FileTime.from_nanos(nanos) <= time }
+      :unsupported => true
+      :failed(_) => false
+    }
+  }
 }
 
 // Opens a folder in this one. Fails with :changed if the name is gone or is no longer a folder, and

@@ -80,6 +80,13 @@ pub fn inspect(root: Folder, name: [u8], policy: Policy) -> Tree {
   claim if succeeds { result.is_leftover == could_be_leftover(name) }
   claim if succeeds { has_served_min_age(result, policy.min_age) }
 
+  // No tree is older than its top folder, whatever dates it has been given.
+  claim if succeeds {
+    any Folder.open(_, _) returned top {
+      top.key() == result.top and top.was_made_by(result.last_used)
+    }
+  }
+
   top = root.open(name) catch reason { fail Skip.of(reason) }
 
   // The lock is released at once, so that measuring doesn't hold up a job.
