@@ -13,9 +13,6 @@
 - **Should `--min-age` keep a tree that can't all be read?** Here it goes by what was seen, so a file
   that was just rewritten in an unreadable folder doesn't protect its tree. The other choice is to
   keep every such tree, which a run with `--min-age` and without root could then never remove.
-- **Is a fresh copy of old files a fresh tree?** Here it isn't: `cp -a` and `tar` keep the old dates,
-  so until a job writes in it or locks it, it can go in spite of `--min-age`. The other choice is to
-  go by the time of the last change, which a chmod or a new hard link would also make fresh.
 - **Does a file that a process has open give its space back?** Here it's counted, though the space
   only returns when it's closed. Leaving it out takes a search of /proc, and would cost more trees.
 - **What does a refilling tree count for, if it can't all be measured?** Here all that was removed
@@ -39,6 +36,8 @@
 6. No tree is too deep, too read-only or too oddly named to remove.
 7. The run ends even if a tree keeps refilling, and a tree that's still there is never reported as
    removed.
+8. `--min-age` keeps a job's tree that was made within that time, whatever its files' dates, where
+   the disk records creation.
 
 ## Other rules
 - Files and symbolic links directly in the root are left alone, and so is `lost+found`.
@@ -46,7 +45,8 @@
 - One run at a time may use a root, dry or not. A second exits with 2.
 - Trees of the same age go in order of name. A stale tree goes in its turn even if it frees little.
 - A modification time that's later than the file's last change counts as that change, so a date in
-  the future doesn't protect a tree. Reading a file doesn't make its tree fresher.
+  the future doesn't protect a tree. Reading a file doesn't make its tree fresher, and nor does a
+  chmod or a hard link that's made elsewhere.
 - A tree is measured again when its turn comes, and is skipped if it's too fresh by then. The order
   of the trees stays as the survey found it.
 - Measuring takes each lock for an instant, so a job that tries its lock without waiting may be

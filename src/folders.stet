@@ -4,11 +4,13 @@ import system { Disk, FileTime, FsError, OpenFile }
 import unix { FileInfo, Metadata }
 import ./plan { FileKey }
 
-// An open folder. `details` are from when it was opened. `mount` is none before Linux 5.8.
+// An open folder. `details` are from when it was opened. `mount` and `created` are none before
+// Linux 5.8, and `created` also on a disk that doesn't record it.
 pub type Folder {
   pub readonly handle: OpenFile,
   pub readonly details: Metadata,
   pub readonly mount: Int?,
+  pub readonly created: FileTime?,
 }
 
 pub fn Folder.of(take handle: OpenFile) -> Folder {
@@ -18,14 +20,15 @@ pub fn Folder.of(take handle: OpenFile) -> Folder {
       and FileInfo.stat_of(result.handle) returned :ok(result.details)
   }
 
-  mount = match FileInfo.id_of(handle) {
-    :ok(identity) => some(identity.mount)
+  identity = match FileInfo.id_of(handle) {
+    :ok(found) => some(found)
     :unsupported => none
     :failed(reason) => fail reason
   }
 
   details = details_of(handle)
-  Folder { handle, details, mount }
+  created = identity?.created.map(nanos => FileTime.from_nanos(nanos))
+  Folder { handle, details, mount: identity?.mount, created }
 }
 
 pub fn Folder.key(self) -> FileKey {

@@ -16,7 +16,10 @@ pub fn tree(
   new_names: Size = usual_new_names,
 ) -> Tree {
   var budget = Allowance.new(Clock.now(), new_folders, new_names)
-  var found = Tree { name, top: top.key(), last_used: last_written(top.details), usage: Usage {} }
+
+  // A copy can keep the dates of its original, but nothing can backdate a folder's creation.
+  last_used = top.created else last_written(top.details)
+  var found = Tree { name, top: top.key(), last_used, usage: Usage {} }
   count(edit found, top.details)
 
   // For each folder from the top to the current one, the subfolders that are still to be entered.

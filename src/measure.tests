@@ -62,6 +62,19 @@ test "a tree is as fresh as the newest thing in it, whose date is no later than 
   expect measure_job().last_used == file_details.metadata("job/a/file", false)?.changed
 }
 
+test "a tree is no older than its top's creation, if the disk records that" {
+  now = Clock.now()
+  io.make_folders("job")
+  make_file("job/file", 1)
+  set_modified("job/file", now - 5h)
+  set_modified("job", now - 9h)
+  (made, last_used) =
+    each<(Moment?, Moment)>((now - 2h, now - 2h), (now - 7h, now - 5h), (none, now - 5h))
+  created = made.map(moment => moment.micros() * 1000)
+  FileInfo.id_of.answer_next(:ok(unix.FileIdentity { mount: 1, created }))
+  expect measure_job().last_used == FileTime.of(last_used)
+}
+
 test "a folder that can't be read is left as it is, and the tree is partly measured" {
   io.make_folders("job/shut")
   make_file("job/shut/file", 65536)

@@ -3,6 +3,7 @@ import os
 import shutil
 import subprocess
 import sys
+import time
 
 # Root ignores modes, so it gives up that power for the run, and is then refused as any owner is.
 AS_OWNER = []
@@ -36,7 +37,11 @@ def write(path, size=1, dir_fd=None):
 
 
 def make_job(name, day):
-    """Makes a job with a lock file and 64 KiB of output, last used on that day of 1970."""
+    """Makes a job with a lock file and 64 KiB of output, all dated that many days after 1970 began.
+
+    A tree is no older than its top, so make the stalest first.
+    """
+    time.sleep(0.02)  # Creation times go by a coarse clock.
     os.makedirs(f"root/{name}")
     write(f"root/{name}/.lock", 0)
     write(f"root/{name}/output", 65536)
