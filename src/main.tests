@@ -183,6 +183,25 @@ test "a run in a read-only root doesn't make its trees look fresh" with scenario
   })
 }
 
+test "a tree whose top its owner can read but not search is removed in its turn" with scenarios {
+  (top_mode, inner_mode) = (each(0o444, 0o644), each(0o444, 0o755))
+  with_three_jobs(() => {
+    io.make_folders("root/mid/inner")
+    make_file("root/mid/.lock", 0)
+    set_day("mid", 2)
+    for name in io.list_names("root/mid") { file_details.chmod("root/mid/{name}", inner_mode) }
+    file_details.chmod("root/mid", top_mode)
+    stdout = lines([
+      `removed "old": 16.0 KiB, last used 1970-01-02 00:00:00 UTC`,
+      `removed "mid": 36.0 KiB, last used 1970-01-03 00:00:00 UTC`,
+      "freed 52.0 KiB (53248 bytes) of the 17.0 KiB asked for",
+    ])
+
+    expect run_command("root --free 17K --min-age 1h") == CommandResult { stdout }
+    expect io.list_names("root") == ["new"]
+  })
+}
+
 type LockFile = absent | free | held | folder
 
 test "a tree that's skipped keeps its names, modes and age, whatever the reason" with scenarios {
