@@ -226,6 +226,36 @@ test "a tree that's skipped keeps its names, modes and age, whatever the reason"
   })
 }
 
+type Protection = nothing | free_lock | held_lock | min_age | goal_met
+
+test "no mode keeps a tree whose top can be read, and one that's kept is as it was" with scenarios {
+  top_mode = each(4..8) * 0o100 + each(0, 0o1055)
+  protection = each(Protection.all)
+  with_three_jobs(() => {
+    if protection is :free_lock { make_file("root/mid/.lock", 0) }
+    _lock = if protection is :held_lock { some(hold_lock("root/mid/.lock")) } else { none }
+    set_day("mid", 2)
+    if protection is :min_age { make_file("root/mid/file", 1) }
+    file_details.chmod("root/mid", top_mode)
+    before = (snapshot("root/mid"), io.stat("root/mid")?.modified)
+
+    goal = if protection is :goal_met { "16K" } else { "17K" }
+    result = run_command("root --free {goal} --min-age 1h")
+    expect result.exit_code == 0
+    expect result.stdout.starts_with(match protection {
+      :held_lock => `skipped "mid": its lock is held`
+      :min_age => `skipped "mid": it was used too recently`
+      else => `removed "old"`
+    })
+
+    if protection is :nothing | :free_lock {
+      expect io.list_names("root") == ["new"]
+    } else {
+      expect (snapshot("root/mid"), io.stat("root/mid")?.modified) == before
+    }
+  })
+}
+
 test "a run that can't start exits with 2" with scenarios {
   with_three_jobs(() => {
     for (arguments, message) in [
