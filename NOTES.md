@@ -7,9 +7,6 @@
   `job.lock`.
 - **What if the request can't be met?** Here every tree that may be removed is removed, and the run
   reports the shortfall. The other reading is to remove nothing.
-- **May the cleaner change a mode to look at a lock?** Here it doesn't, since the job may be live. So
-  without root, a tree whose top can't be read and searched, as after `chmod -R 444`, is skipped in
-  every run. The other choice is to open it up, look, and put the mode back.
 - **Should `--min-age` keep a tree that can't all be read?** Here it goes by what was seen, so a file
   that was just rewritten in an unreadable folder doesn't protect its tree. The other choice is to
   keep every such tree, which a run with `--min-age` and without root could then never remove.
@@ -28,12 +25,12 @@
 ## What must always hold
 1. Nothing outside the root is deleted or has its permissions changed, whatever is swapped or moved
    during the run.
-2. A job that holds its lock keeps its tree.
+2. A job that holds its lock keeps its tree, and the mode of its top.
 3. The stalest trees go first, and no tree goes once enough space has come back.
 4. Only space that would really come back is counted: not the holes in a sparse file, and not a file
    that keeps a name somewhere else.
 5. A dry run changes nothing.
-6. No tree is too deep, too read-only or too oddly named to remove.
+6. No tree is too deep, too read-only or too oddly named to remove, so long as its lock can be seen.
 7. The run ends even if a tree keeps refilling, and a tree that's still there is never reported as
    removed.
 8. `--min-age` keeps a job's tree that was made within that time, whatever its files' dates, where
@@ -60,9 +57,12 @@
   noticed: it's in the estimate, and its tree is removed around it and reported as unfinished.
 - A tree is skipped, as one that couldn't be checked, if its top folder or lock file can't be read,
   or if its lock file isn't a regular file. So is any name in the root that can't be examined.
-- Measuring changes no mode, so without root it leaves out folders that can't be read. The dry run
-  then says "at least". Removal gives their owner the rights that it needs. For that, the cleaner's
-  user has to own the folder above an unreadable one too.
+- A closed top that's kept ends the run with the mode, names and age that it had, unless its job
+  chose another mode while it was open. If its mode can't be put back, the tree is skipped with that
+  reason, as one that couldn't be checked.
+- Measuring changes no mode but a closed top's, so without root it leaves out folders that can't be
+  read. The dry run then says "at least". Removal gives their owner the rights that it needs. For
+  that, the cleaner's user has to own the folder above an unreadable one too.
 - A measurement or an attempt at removal enters at most 10,000 folders that were made or changed
   after the work began. The pauses between attempts are 50, 100, 200 and 400 ms.
 - A folder's listing stops after a million more names than the folder has bytes. The tree is then

@@ -1,5 +1,6 @@
 // One run of the cleaner: it surveys the root, goes through the stalest trees and reports on each.
 import system { Disk, Stdout }
+import ./closed_tops
 import ./folders { Folder }
 import ./plan { Tree }
 import ./removal { Removal }
@@ -80,14 +81,26 @@ fn check_and_remove(root: Folder, surveyed: Tree, policy: Policy) -> Removal {
   claim before removal.remove(_, tree, _, _) { tree.top == surveyed.top }
   claim removal.remove.calls.size <= 1
   claim removal.remove returned result
-    or (removal.remove never called and result.outcome is :skipped(_) and result.bytes == 0)
+    or (result.outcome is :skipped(_)
+      and result.bytes == 0
+      and every removal.remove returned done { done.outcome is :skipped(_) and done.bytes == 0 })
 
-  tree = survey.inspect(root, surveyed.name, policy) catch why {
-    return Removal { outcome: :skipped(why) }
+  // A top that it opens is closed again if the tree is kept.
+  claim if result.outcome is :skipped(_) {
+    after closed_tops.open returned some(_) { closed_tops.close called }
   }
 
-  if tree.top != surveyed.top { return Removal { outcome: :skipped(:replaced) } }
-  removal.remove(root, tree, policy.lock_name)
+  {
+    tree = survey.inspect(root, surveyed.name, policy)
+    if tree.top != surveyed.top { fail Skip.replaced }
+
+    opened = closed_tops.open(root, tree.name, tree.top, policy.lock_name)
+    done = removal.remove(root, tree, policy.lock_name)
+    if done.outcome is :skipped(_) { closed_tops.close(opened) }
+    done
+  } catch why {
+    Removal { outcome: :skipped(why) }
+  }
 }
 
 fn Summary.record(edit self, tree: Tree, done: Removal) {

@@ -111,6 +111,29 @@ pub fn Custody.make_writable(self) {
   }
 }
 
+// Gives the top's owner the rights to look in it.
+pub fn Custody.open_top(self) {
+  require @depth() == 1
+
+  claim before FileControl.chmod_in(_, name, mode) {
+    name.is_empty() and mode == (@top().details.mode | 0o700)
+  }
+
+  @set_mode("", @top().details.mode | owner_rights)
+}
+
+// Puts back the mode that the top had before `open_top`, unless a job has chosen another since.
+pub fn Custody.close_top(self) {
+  require @depth() == 1
+
+  claim before FileControl.chmod_in(_, name, mode) {
+    name.is_empty() and mode == @top().details.mode
+  }
+
+  mode = @top().details.mode
+  if folders.details_of(@top().handle).mode == (mode | owner_rights) { @set_mode("", mode) }
+}
+
 // A folder that can't be opened has to be changed by name. That follows no symbolic link, but would
 // change a hard link that had just taken the name. So the current folder is closed to writers
 // meanwhile, and it's only done for a name of the cleaner's.

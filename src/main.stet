@@ -5,6 +5,7 @@ import settings
 import system { Disk, FsError }
 import unix { FileControl, FileInfo }
 import ./cleaner { Summary }
+import ./closed_tops
 import ./custody { Custody }
 import ./folders { Folder }
 import ./locks
@@ -73,7 +74,16 @@ claim before Disk.open(_, mode, _) inside Custody.create, Folder.open, locks.try
 }
 
 // These callers have claims of their own, which a new one wouldn't keep.
-claim never uses Custody.set_mode except [Custody.make_writable, Custody.make_readable]
+claim never uses Custody.set_mode except [
+  Custody.make_writable,
+  Custody.make_readable,
+  Custody.open_top,
+  Custody.close_top,
+]
+
+claim never uses Custody.open_top except [closed_tops.open]
+claim never uses closed_tops.open except [survey.inspect, cleaner.check_and_remove]
+claim never uses Custody.make_writable except [removal.remove]
 claim never uses Custody.remove except [removal.Sweep.remove_and_count]
 claim never uses removal.remove except [cleaner.check_and_remove]
 
@@ -125,7 +135,12 @@ fn run(options: Options, goal: Int) -> Summary {
   claim before Custody.create(_, name) { name == system.raw_name_bytes(options.lock_name) }
 
   root = open_root(options.root.path())
-  policy = Policy { lock_name: system.raw_name_bytes(options.lock_name), min_age: options.min_age }
+  policy = Policy {
+    lock_name: system.raw_name_bytes(options.lock_name),
+    min_age: options.min_age,
+    may_open_tops: not options.dry_run,
+  }
+
   if options.dry_run { return cleaner.preview(root, goal, policy) }
   cleaner.clean(root, goal, policy)
 }

@@ -202,6 +202,38 @@ test "a tree whose top its owner can read but not search is removed in its turn"
   })
 }
 
+test "a dry run leaves a closed top closed, as a tree that couldn't be checked" with scenarios {
+  with_three_jobs(() => {
+    file_details.chmod("root/old", each(0o444, 0o644))
+    before = (snapshot("root"), file_details.metadata("root/old", false)?.changed)
+    stdout = lines([
+      `skipped "old": its top folder is closed, and only a real run can open it`,
+      `would remove "mid": 32.0 KiB, last used 1970-01-03 00:00:00 UTC`,
+      "would free 32.0 KiB (32768 bytes) of the 1.0 KiB asked for",
+    ])
+
+    expect run_command("root --free 1K -n") == CommandResult { exit_code: 3, stdout }
+    expect (snapshot("root"), file_details.metadata("root/old", false)?.changed) == before
+  })
+}
+
+test "no top is closed to root" with scenarios {
+  with_three_jobs(() => {
+    file_details.chmod("root/old", 0o444)
+    expect as_root(() => run_command("root --free 1 -n")).stdout.starts_with(`would remove "old"`)
+  })
+}
+
+test "a top that can't be read isn't opened" with scenarios {
+  with_three_jobs(() => {
+    mode = each(0..4) * 0o100 + 0o55
+    file_details.chmod("root/old", mode)
+    result = run_command("root --free 1 {each("", "-n")}")
+    expect result.stdout.lines()[0] == `skipped "old": can't read it: access is denied`
+    expect result.exit_code == 3 and fixtures.mode_of("root/old") == mode
+  })
+}
+
 type LockFile = absent | free | held | folder
 
 test "a tree that's skipped keeps its names, modes and age, whatever the reason" with scenarios {

@@ -14,6 +14,8 @@ fn explain_skip(why: Skip) -> Text {
     :too_fresh => "it was used too recently"
     :has_mount => "something is mounted in it"
     :replaced => "it was moved or replaced during this run"
+    :closed => "its top folder is closed, and only a real run can open it"
+    :left_open(cause) => "can't put its top folder's mode back: {cause}"
     :unknown_lock(:not_file) => "its lock file isn't a regular file"
     :unknown_lock(cause) => "can't check its lock: {cause}"
     :unreadable(cause) => "can't read it: {cause}"

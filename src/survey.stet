@@ -1,6 +1,7 @@
 // Finds the trees in the root that may be removed, and measures them.
 import system { FsError }
 import ./allowance { usual_new_names }
+import ./closed_tops
 import ./custody
 import ./folders { Folder }
 import ./locks
@@ -8,7 +9,7 @@ import ./measure
 import ./plan { Tree }
 
 // What protects a tree from removal.
-pub data Policy { lock_name: List<u8>, min_age: Duration }
+pub data Policy { lock_name: List<u8>, min_age: Duration, may_open_tops: Bool = false }
 
 // Why a tree is left alone.
 pub type Skip =
@@ -16,12 +17,16 @@ pub type Skip =
   | too_fresh
   | has_mount
   | replaced
+  | closed
+  | left_open(FsError)
   | unknown_lock(FsError)
   | unreadable(FsError)
   | immovable(FsError)
 
 // Whether the operator has to look into it.
-pub fn Skip.is_trouble(self) -> Bool { self is :unknown_lock(_) | :unreadable(_) | :immovable(_) }
+pub fn Skip.is_trouble(self) -> Bool {
+  self is :closed | :left_open(_) | :unknown_lock(_) | :unreadable(_) | :immovable(_)
+}
 
 pub fn Skip.of(reason: FsError) -> Skip {
   match reason {
@@ -87,8 +92,24 @@ pub fn inspect(root: Folder, name: [u8], policy: Policy) -> Tree {
     }
   }
 
-  top = root.open(name) catch reason { fail Skip.of(reason) }
+  // A top that it opens is closed again, whatever it finds there.
+  claim after closed_tops.open returned some(_) { closed_tops.close called }
 
+  top = root.open(name) catch reason { fail Skip.of(reason) }
+  if not closed_tops.is_closed(top, policy.lock_name) { return look_inside(name, top, policy) }
+  if not policy.may_open_tops { fail Skip.closed }
+
+  opened = closed_tops.open(root, name, top.key(), policy.lock_name)
+  tree = look_inside(name, top, policy) catch why {
+    closed_tops.close(opened)
+    fail why
+  }
+
+  closed_tops.close(opened)
+  tree
+}
+
+fn look_inside(name: [u8], take top: Folder, policy: Policy) -> Tree {
   // The lock is released at once, so that measuring doesn't hold up a job.
   if is_locked(top, policy.lock_name) { fail Skip.locked }
 

@@ -1,0 +1,44 @@
+// Opens a top folder that its owner can read but not search, as after `chmod -R 444`, so that the
+// tree's lock can be looked at. The job may be live, so the mode is put back unless the tree goes.
+import unix { Process }
+import ./custody { Custody }
+import ./folders { Folder }
+import ./plan { FileKey }
+import ./survey { Skip }
+
+// Whether this is the user's own top, and its mode is what hides the lock file.
+pub fn is_closed(top: Folder, lock_name: [u8]) -> Bool {
+  claim if result {
+    (top.details.mode & 0o500) == 0o400 and Process.user() returned top.details.user
+  }
+
+  if (top.details.mode & 0o500) != 0o400 or top.details.user != Process.user() { return false }
+
+  // No mode keeps root out.
+  _ = top.examine(lock_name) catch reason { return reason is :denied }
+  false
+}
+
+// Returns none, and changes nothing, unless the top is closed. Fails with a Skip.
+pub fn open(root: Folder, name: [u8], top: FileKey, lock_name: [u8]) -> Custody? {
+  claim before Custody.open_top(held) { held.top().key() == top and is_closed returned true }
+  claim (succeeds and result is not none) == Custody.open_top returned _
+
+  held = Custody.open(root, name, top) catch reason { fail Skip.of(reason) }
+  if not is_closed(held.top(), lock_name) { return none }
+  held.open_top() catch reason {
+    fail if reason is :changed { Skip.replaced } else { Skip.unknown_lock(reason) }
+  }
+
+  held
+}
+
+// Undoes `open`. Fails with a Skip.
+pub fn close(take opened: Custody?) {
+  claim if opened is not none { Custody.close_top called }
+
+  held = opened else return
+  held.close_top() catch reason {
+    fail if reason is :changed { Skip.replaced } else { Skip.left_open(reason) }
+  }
+}

@@ -1,0 +1,47 @@
+#!/usr/bin/env python3
+"""A top that its owner can't search is opened, and is closed again if its tree is kept."""
+import fcntl
+import os
+import subprocess
+import sys
+
+sys.dont_write_bytecode = True
+from helpers import AS_OWNER, clean, make_job, skip
+
+if os.geteuid() == 0 and not AS_OWNER:
+    skip("root can't give up its power over modes without setpriv")
+
+
+def state(name):
+    details = os.stat(f"root/{name}")
+    return details.st_mode, details.st_mtime_ns, sorted(os.listdir(f"root/{name}"))
+
+
+for mode in ["444", "644"]:
+    names = ["locked", "stale", "spare"]
+    for day, name in enumerate(names):
+        make_job(name, day)
+    lock = open("root/locked/.lock")
+    fcntl.flock(lock, fcntl.LOCK_EX)
+    for name in names:
+        subprocess.run([*AS_OWNER, "chmod", "-Rf", mode, f"root/{name}"])
+    before = {name: state(name) for name in names}
+
+    code, lines = clean("--free", "0", "--dry-run")
+    assert code == 3 and lines[:-1] == [
+        f'skipped "{name}": its top folder is closed, and only a real run can open it'
+        for name in sorted(names)
+    ], lines
+
+    code, lines = clean("--free", "1", "--min-age", "1h")
+    assert code == 1 and lines[1] == 'skipped "spare": it was used too recently', lines
+    assert {name: state(name) for name in names} == before
+
+    code, lines = clean("--free", "1")
+    assert code == 0 and lines[0] == 'skipped "locked": its lock is held', lines
+    assert lines[1].startswith('removed "stale"'), lines
+    assert all(state(name) == before[name] for name in ["locked", "spare"])
+
+    lock.close()
+    code, lines = clean("--free", "1P")
+    assert code == 1 and os.listdir("root") == [], lines
