@@ -7,6 +7,9 @@
   `job.lock`.
 - **What if the request can't be met?** Here every tree that may be removed is removed, and the run
   reports the shortfall. The other reading is to remove nothing.
+- **Does a closed top get its mode back if it's moved out of the root while it's open?** Here it
+  doesn't, even if its job holds the lock, since nothing outside the root may be changed. It keeps
+  the owner's rights. One that's renamed within the root does get its mode back.
 - **Should `--min-age` keep a tree that can't all be read?** Here it goes by what was seen, so a file
   that was just rewritten in an unreadable folder doesn't protect its tree. The other choice is to
   keep every such tree, which a run with `--min-age` and without root could then never remove.

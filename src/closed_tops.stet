@@ -37,7 +37,7 @@ pub fn open(root: Folder, name: [u8], top: FileKey, lock_name: [u8]) -> Custody?
 pub fn close(take opened: Custody?) {
   claim if opened is not none { Custody.close_top called }
 
-  held = opened else return
+  var held = opened else return
   held.close_top() catch reason {
     fail if reason is :changed { Skip.replaced } else { Skip.left_open(reason) }
   }

@@ -11,6 +11,7 @@
 import codec
 import system { Disk, FsError, OpenFile }
 import unix { FileControl, FileInfo, Metadata }
+import ./allowance { usual_new_names }
 import ./folders { Folder }
 import ./plan { FileKey }
 
@@ -123,15 +124,27 @@ pub fn Custody.open_top(self) {
 }
 
 // Puts back the mode that the top had before `open_top`, unless a job has chosen another since.
-pub fn Custody.close_top(self) {
+pub fn Custody.close_top(edit self) {
   require @depth() == 1
 
   claim before FileControl.chmod_in(_, name, mode) {
-    name.is_empty() and mode == @top().details.mode
+    name.is_empty() and mode == (old self).top().details.mode
   }
 
   mode = @top().details.mode
-  if folders.details_of(@top().handle).mode == (mode | owner_rights) { @set_mode("", mode) }
+  if folders.details_of(@top().handle).mode != (mode | owner_rights) { return }
+  @set_mode("", mode) catch :changed {
+    @follow_top()
+    @set_mode("", mode)
+  }
+}
+
+// Finds the top again after a job has renamed it. Fails with :changed if it has left the root.
+fn Custody.follow_top(edit self) {
+  key = @top().key()
+  names = @root.list(usual_new_names).names
+  @held[0].name =
+    names.first_where(name => @root.has(name, key) catch _ { false }) else fail FsError.changed
 }
 
 // A folder that can't be opened has to be changed by name. That follows no symbolic link, but would

@@ -333,7 +333,7 @@ test "a job whose name only looks like a leftover's is a tree like any other" wi
 }
 
 // More file operations than any run that's interrupted here makes.
-const max_operations = 230
+const max_operations = 290
 
 // Runs the cleaner on one job, and calls `interrupt` before each of its file operations in turn.
 // `check` gets what that returned, once the cleaner has ended.
@@ -341,6 +341,7 @@ fn interrupt_each_operation<T: Owned>(
   interrupt: concurrent fn(Int) -> T,
   check: fn(T, CommandResult),
   options: Str = "",
+  top_mode: Int = 0o755,
 ) {
   scenarios.run(main, autostart: false, () => {
     for top in ["root/job", "outside"] {
@@ -352,6 +353,7 @@ fn interrupt_each_operation<T: Owned>(
       }
     }
 
+    file_details.chmod("root/job", top_mode)
     operation = each(1..=max_operations)
     (result, interruption) = sim.pause_at_file_operation(
       operation,
@@ -417,6 +419,25 @@ test "a link that takes any folder's place, at any moment, isn't followed" with 
       snapshot("outside")
     },
     (before, _) => { expect snapshot("outside") == before },
+  )
+}
+
+test "a link that takes a closed top's place, at any moment, changes no mode outside"
+    with scenarios {
+  is_symbolic = each(true, false)
+  interrupt_each_operation(
+    _ => {
+      before = snapshot("outside")
+      if is_symbolic {
+        swap_for_link("job", "root/aside", "/here/outside")
+      } else {
+        for mode in [0o444, 0o744] { swap_for_hard_link(mode) }
+      }
+
+      before
+    },
+    (before, _) => { expect snapshot("outside") == before },
+    top_mode: 0o444,
   )
 }
 
@@ -486,6 +507,26 @@ test "a job that gets its lock, at any moment, keeps its tree" with scenarios {
       expect is_job_whole() and result.stdout.starts_with(`skipped "job": its lock is held`)
     },
     options,
+  )
+}
+
+test "a job that gets its lock, at any moment, keeps its closed top, even if it renames it"
+    with scenarios {
+  name = each("job", "renamed")
+  interrupt_each_operation(
+    _ => as_root(() => {
+      lock = io.lock("root/job/.lock", wait: 0s) catch io.Error { reason: :busy | :missing, .. } {
+        return none
+      }
+
+      if name != "job" { io.rename("root/job", "root/{name}") }
+      some(lock)
+    }),
+    (lock, _) => if lock is not none {
+      expect io.list_names("root") == [name] and fixtures.mode_of("root/{name}") == 0o444
+      expect count_files_in_root() == 3
+    },
+    top_mode: 0o444,
   )
 }
 
