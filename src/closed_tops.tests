@@ -2,7 +2,8 @@ import file_details
 import io
 import system { Disk, FakeDisk, Fs }
 import unix { FakeProcess, FileControl, FileInfo }
-import ./fixtures { mode_of, open_folder }
+import ./fixtures { mode_of, open_folder, set_modified }
+import ./measure
 
 with Fs, Disk, FileInfo, FileControl = FakeDisk.new(), Process = FakeProcess.new()
 
@@ -22,6 +23,15 @@ test "only a closed top is opened, for its owner alone, and it gets its whole mo
   expect mode_of("root/job") == if owner is 4 | 6 { 0o700 + others } else { mode }
   close(opened)
   expect mode_of("root/job") == mode
+}
+
+test "a top that's opened and closed keeps its age, whatever its date" {
+  root = make_root(0o444)
+  set_modified("root/job", Clock.now() + each(-9h, 1h, 9000h))
+  before = measure.tree("job", root.open("job")).last_used
+  Fs.time += 2 * 3600 * 1_000_000_000
+  close(open_job(root))
+  expect measure.tree("job", root.open("job")).last_used == before
 }
 
 test "another user's top isn't opened" {

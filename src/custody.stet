@@ -120,7 +120,27 @@ pub fn Custody.open_top(self) {
     name.is_empty() and mode == (@top().details.mode | 0o700)
   }
 
+  @keep_age_of_top()
   @set_mode("", @top().details.mode | owner_rights)
+}
+
+// A date in the future counts as the time of the last change, and a change of mode would make that
+// now. So such a top is given the date that it counts as.
+fn Custody.keep_age_of_top(self) {
+  claim before FileControl.set_times_in(folder, name, modified, _) {
+    @was_seen_in_place()
+      and folder.id() == @top().handle.id()
+      and name.is_empty()
+      and modified == min(@top().details.modified, @top().details.changed)
+  }
+
+  details = @top().details
+  if details.modified <= details.changed { return }
+  if not @is_in_place() { fail FsError.changed }
+  if FileControl.set_times_in(@top().handle, "", details.changed, details.accessed)
+      is :failed(reason) {
+    fail reason
+  }
 }
 
 // Puts back the mode that the top had before `open_top`, unless a job has chosen another since.

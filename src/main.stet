@@ -49,6 +49,7 @@ claim never uses files except [
   FileControl.remove_folder_in,
   FileControl.rename_new_in,
   FileControl.chmod_in,
+  FileControl.set_times_in,
 ]
 
 // Each change is made in one of these functions, and is its only one. Their own claims say what
@@ -63,6 +64,10 @@ claim before FileControl.remove_folder_in(_, _) inside Custody.remove_top {
 
 claim before FileControl.chmod_in(_, _, _) inside Custody.set_mode {
   Custody.is_in_place returned true and FileControl.chmod_in never called
+}
+
+claim before FileControl.set_times_in(_, _, _, _) inside Custody.keep_age_of_top {
+  Custody.is_in_place returned true and FileControl.set_times_in never called
 }
 
 claim before FileControl.rename_new_in(_, _, _, _) inside Custody.rename, Custody.put_back {
@@ -118,6 +123,7 @@ fn run(options: Options, goal: Int) -> Summary {
       and FileControl.remove_folder_in never called
       and FileControl.rename_new_in never called
       and FileControl.chmod_in never called
+      and FileControl.set_times_in never called
       and Custody.create never called
   }
 

@@ -4,6 +4,7 @@ import fcntl
 import os
 import subprocess
 import sys
+import time
 
 sys.dont_write_bytecode = True
 from helpers import AS_OWNER, clean, make_job, skip
@@ -45,3 +46,12 @@ for mode in ["444", "644"]:
     lock.close()
     code, lines = clean("--free", "1P")
     assert code == 1 and os.listdir("root") == [], lines
+
+# A date in the future counts as the top's last change, which opening it mustn't move up.
+make_job("future", 0)
+os.utime("root/future", (0, time.time() + 86400))
+os.chmod("root/future", 0o444)
+time.sleep(3)
+assert clean("--free", "0") == (0, ["freed 0 B (0 bytes) of the 0 B asked for"])
+code, lines = clean("--free", "1", "--min-age", "3s")
+assert code == 0 and lines[0].startswith('removed "future"'), lines
