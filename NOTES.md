@@ -63,6 +63,8 @@
 - A closed top that's kept ends the run with the mode, names and age that it had, unless its job
   chose another mode while it was open. If its mode can't be put back, the tree is skipped with that
   reason, as one that couldn't be checked.
+- A set-group-ID top isn't opened unless the cleaner's user is in its group, since Linux would drop
+  that bit for good. It's skipped as one whose lock can't be checked.
 - A closed top that's dated in the future is given the date of its last change before it's opened.
   That's the date that it counts as, so its age stays the same.
 - Measuring changes no mode but a closed top's, so without root it leaves out folders that can't be

@@ -1,22 +1,32 @@
 // Opens a top folder that its owner can read but not search, as after `chmod -R 444`, so that the
 // tree's lock can be looked at. The job may be live, so the mode is put back unless the tree goes.
-import unix { Process }
+import unix { Metadata, Process }
 import ./custody { Custody }
 import ./folders { Folder }
 import ./plan { FileKey }
 import ./survey { Skip }
 
-// Whether this is the user's own top, and its mode is what hides the lock file.
+const set_group_id = 0o2000
+
+// Whether this is the user's own top, with a mode that hides the lock file and can be put back.
 pub fn is_closed(top: Folder, lock_name: [u8]) -> Bool {
   claim if result {
     (top.details.mode & 0o500) == 0o400 and Process.user() returned top.details.user
   }
 
   if (top.details.mode & 0o500) != 0o400 or top.details.user != Process.user() { return false }
+  if not can_keep_mode(top.details) { return false }
 
   // No mode keeps root out.
   _ = top.examine(lock_name) catch reason { return reason is :denied }
   false
+}
+
+// Linux drops the set-group-ID bit, for good, at a chmod by a user who isn't in the folder's group.
+fn can_keep_mode(details: Metadata) -> Bool {
+  (details.mode & set_group_id) == 0
+    or details.group == Process.group()
+    or (Process.groups() is :ok(groups) and groups.has(details.group))
 }
 
 // Returns none, and changes nothing, unless the top is closed. Fails with a Skip.

@@ -40,6 +40,14 @@ test "another user's top isn't opened" {
   expect open_job(root) is none and mode_of("root/job") == 0o444
 }
 
+test "a set-group-ID top is only opened by a member of its group" {
+  root = make_root(0o2444)
+  Process.own_group = each(0, 50)
+  Process.own_groups = [each(0, 60)]
+  is_member = Process.own_group == 0 or Process.own_groups == [0]
+  expect (open_job(root) is not none) == is_member
+}
+
 test "a mode that a job chooses while its top is open is kept" {
   root = make_root(0o444)
   opened = open_job(root)

@@ -55,3 +55,15 @@ time.sleep(3)
 assert clean("--free", "0") == (0, ["freed 0 B (0 bytes) of the 0 B asked for"])
 code, lines = clean("--free", "1", "--min-age", "3s")
 assert code == 0 and lines[0].startswith('removed "future"'), lines
+
+# Only root can make these: another user's top, and one whose set-group-ID bit a chmod would drop.
+if os.geteuid() == 0:
+    for name, user, group, mode in [("group", 0, 4242, 0o2444), ("user", 4242, 4242, 0o444)]:
+        make_job(name, 0)
+        os.chown(f"root/{name}", user, group)
+        os.chmod(f"root/{name}", mode)
+        before = state(name)
+        for flags in [[], ["--dry-run"]]:
+            code, lines = clean("--free", "0", *flags)
+            assert state(name) == before, (name, state(name), before)
+            assert code == 3 and f'skipped "{name}": can\'t check its lock: access is denied' in lines

@@ -8,7 +8,7 @@ import time
 # Root ignores modes, so it gives up that power for the run, and is then refused as any owner is.
 AS_OWNER = []
 if os.geteuid() == 0 and shutil.which("setpriv"):
-    AS_OWNER = ["setpriv", "--bounding-set=-dac_override,-dac_read_search,-fowner"]
+    AS_OWNER = ["setpriv", "--bounding-set=-dac_override,-dac_read_search,-fowner,-fsetid"]
 
 
 def clean(*arguments, prefix=()):
