@@ -165,6 +165,16 @@ test "a tree that keeps refilling is abandoned after a few attempts" {
   expect 750ms <= Clock.now() - start < 1s
 }
 
+test "a tree that grows as new folders are nested in it frees nothing" {
+  make_chain("root/job", 30, _ => {})
+  Fs.time += 1_000_000_000_000
+  with FileInfo = Digger { times: 1 << 40 } {
+    tree = measure.tree("job", open_folder("root/job"), new_folders: 20)
+    done = remove(open_folder("root"), tree, ".lock", new_folders: 20)
+    expect done.outcome is :unfinished(:refilling, _) and done.bytes == 0
+  }
+}
+
 test "a tree with a folder whose names never end is abandoned" {
   io.make_folders("root/job/a")
   make_file(if each(true, false) { "root/job/flood" } else { "root/job/a/flood" }, 0)

@@ -8,7 +8,7 @@ import sys
 import time
 
 sys.dont_write_bytecode = True
-from helpers import clean, total_bytes, write
+from helpers import AS_OWNER, clean, total_bytes, write
 
 MIB = 1 << 20
 RENAME_EXCHANGE = 2
@@ -130,4 +130,22 @@ for _ in range(2):
         assert lines[0].endswith(f'it keeps refilling; the rest is in "{left[0]}"'), lines
     else:
         assert code == 0 and lines[0].startswith('removed "job"'), lines
+    finish()
+
+# A refilling tree with a folder that can't be read counts for nothing, so the next tree goes too.
+if AS_OWNER or os.geteuid() != 0:
+    for path in ["root/job/shut", "root/next"]:
+        os.makedirs(path)
+        write(f"{path}/output", MIB)
+    os.chmod("root/job/shut", 0)
+    with strays(6, refill):
+        os.rename("root/job", "root/.cleaning-0123456789abcdef")  # So it's first, though it's fresh.
+        time.sleep(0.2)
+        code, lines = clean("--free", "1")
+        left = os.listdir("root")
+    if lines[0].startswith("removed"):
+        assert code == 0 and left == ["next"], lines
+    else:
+        assert ": 0 B freed, but it keeps refilling" in lines[0], lines
+        assert code == 3 and lines[1].startswith('removed "next"'), lines
     finish()
