@@ -62,6 +62,13 @@ pub fn remove(
     FileControl.remove_in never called and FileControl.chmod_in never called
   }
 
+  // A tree that keeps refilling has only freed what two whole measurements show it to have lost.
+  claim if result.outcome is :unfinished(:refilling, _) and result.bytes > 0 {
+    not tree.is_partly_measured and any measure.tree returned rest {
+      not rest.is_partly_measured and result.bytes <= plan.space_in(tree) - plan.space_in(rest)
+    }
+  }
+
   budget = Allowance.new(Clock.now(), new_folders, new_names)
   var sweep = begin(root, tree, lock_name, budget) catch why {
     return Removal { outcome: :skipped(why) }
