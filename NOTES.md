@@ -15,9 +15,6 @@
   keep every such tree, which a run with `--min-age` and without root could then never remove.
 - **Does a file that a process has open give its space back?** Here it's counted, though the space
   only returns when it's closed. Leaving it out takes a search of /proc, and would cost more trees.
-- **What does a refilling tree count for, if it can't all be measured?** Here all that was removed
-  counts, refills too, so a tree of 4 MiB that shrank by 1 can be said to have freed 16. The run may
-  then stop early, with exit code 3. The other choice is to guess low, which can cost more trees.
 - **How deep must removal go while folders can't be renamed, as on a full disk?** Here it's 64 levels,
   and a deeper tree is unfinished until there's room. Going further takes a weaker or a much slower
   check that each folder is still in the root.
@@ -75,7 +72,7 @@
 - A folder's listing stops after a million more names than the folder has bytes. The tree is then
   partly measured, or gets another attempt. If it's the root's listing, the run exits with 2.
 - A tree that takes more than one attempt counts for no more than it has shrunk by, if it could all
-  be measured.
+  be measured. Otherwise all that was removed counts, unless it's abandoned for refilling.
 - An unfinished tree stays under its `.cleaning-` name, with its folders rearranged, and the run goes
   on to the next tree. Any tree that's named `.cleaning-` and 16 hex digits counts as a leftover, and
   `--min-age` doesn't keep it.

@@ -76,16 +76,20 @@ pub fn remove(
 
   sweep.attempt_with_retries() catch obstacle {
     left_as = sweep.custody.top_name()
-    left = space_left(root, left_as, new_folders, new_names)
-    return Removal { outcome: :unfinished(obstacle, left_as), bytes: sweep.net_bytes(tree, left) }
+    rest = some(measure.tree(left_as, root.open(left_as), new_folders, new_names)) catch _ { none }
+    bytes = sweep.unfinished_bytes(obstacle, tree, rest)
+    return Removal { outcome: :unfinished(obstacle, left_as), bytes }
   }
 
   Removal { outcome: outcome_at(root, tree.name), bytes: sweep.net_bytes(tree, 0) }
 }
 
-// The space that an unfinished tree still holds, or 0 if it can't be measured.
-fn space_left(root: Folder, name: [u8], new_folders: Size, new_names: Size) -> Size {
-  plan.space_in(measure.tree(name, root.open(name), new_folders, new_names)) catch _ { 0 }
+// `rest` is what's left of the tree, if that could be measured. A tree that keeps refilling may
+// have grown by any amount where it wasn't seen.
+fn Sweep.unfinished_bytes(self, obstacle: Obstacle, measured: Tree, rest: Tree?) -> Size {
+  is_all_measured = not measured.is_partly_measured and rest?.is_partly_measured == false
+  if obstacle is :refilling and not is_all_measured { return 0 }
+  @net_bytes(measured, rest.map(tree => plan.space_in(tree)) else 0)
 }
 
 // Each retry removes what has been written since the attempt before, which gives back nothing that

@@ -351,3 +351,24 @@ test "a retry doesn't lose the space in a folder that couldn't be measured" {
   FileControl.remove_in.answer_next(:failed(:busy))
   expect remove_job() == Removal { outcome: :removed, bytes: 2 * folder_bytes + 65536 }
 }
+
+test "a refilling tree frees nothing if what's left of it can't all be measured" {
+  io.make_folders("root/job/a")
+  make_file("root/job/a/flood", 0)
+  make_file("root/job/big", 65536)
+  tree = measure_job()
+  with FileInfo = Flood { batch_size: 100 } {
+    done = remove(open_folder("root"), tree, ".lock", new_names: 20)
+    expect done.outcome is :unfinished(:refilling, _) and done.bytes == 0
+  }
+}
+
+test "a stuck tree counts for what was removed, though it couldn't all be measured" {
+  io.make_folders("root/job/shut/mount")
+  make_file("root/job/shut/mount/file", 1)
+  make_file("root/job/big", 65536)
+  Fs.mount("root/job/shut/mount")
+  file_details.chmod("root/job/shut", 0)
+  done = remove_job()
+  expect done.outcome is :unfinished(:stuck(_, _), _) and done.bytes >= 65536
+}
