@@ -106,6 +106,7 @@ fn check_and_remove(root: Folder, surveyed: Tree, policy: Policy) -> Removal {
 fn Summary.record(edit self, tree: Tree, done: Removal) {
   claim before report.removed(_, _) { done.outcome is :removed }
   claim if done.outcome is :unfinished(_, _) { report.unfinished called and @has_trouble }
+  claim if done.outcome is :skipped(why) and why.is_trouble() { @has_trouble }
 
   @bytes += done.bytes
   match done.outcome {
@@ -125,6 +126,10 @@ fn find_trees(root: Folder, policy: Policy, edit summary: Summary) -> List<Tree>
 }
 
 fn Summary.skip(edit self, name: [u8], why: Skip) {
+  // Every skip is trouble, unless the tree is in use, has a mount or has been taken away.
+  claim @has_trouble
+    == (old @has_trouble or why is not :locked | :too_fresh | :has_mount | :replaced)
+
   say(report.skipped(name, why))
   if why.is_trouble() { @has_trouble = true }
 }
