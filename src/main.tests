@@ -321,6 +321,52 @@ test "what an earlier run left goes first, however fresh it looks" with scenario
   })
 }
 
+// With 4 KiB for each folder, and one block for the file.
+fn make_small_tree(name: Str) {
+  io.make_folders("root/{name}")
+  make_file("root/{name}/a.o", 4096)
+}
+
+const leftover = ".cleaning-0123456789abcdef"
+
+test "--min-age keeps a new tree in every run, and a new leftover in none" with scenarios {
+  (flag, remove, free) = each(("", "removed", "freed"), ("-n", "would remove", "would free"))
+  scenarios.run(main, autostart: false, () => {
+    make_small_tree("new")
+    too_fresh = `skipped "new": it was used too recently`
+    shortfall = "{free} 0 B (0 bytes) of the 1.0 MiB asked for, which is 1.0 MiB short"
+    nothing_freed = CommandResult { exit_code: 1, stdout: lines([too_fresh, shortfall]) }
+    expect run_command("root --free 1M --min-age 1h {flag}") == nothing_freed
+
+    make_small_tree(leftover)
+    stdout = lines([
+      too_fresh,
+      "{remove} \"{leftover}\": 8.0 KiB, left by an earlier run",
+      "{free} 8.0 KiB (8192 bytes) of the 8.0 KiB asked for",
+    ])
+
+    expect run_command("root --free 8K --min-age 1h {flag}") == CommandResult { stdout }
+    if flag == "" {
+      expect run_command("root --free 1M --min-age 1h") == nothing_freed
+    }
+  })
+}
+
+test "a lock that can't be checked is trouble, though a leftover meets the goal" with scenarios {
+  scenarios.run(main, autostart: false, () => {
+    make_small_tree(leftover)
+    io.make_folders("root/odd/.lock")
+    make_file("root/odd/.lock/pid", 2)
+    stdout = lines([
+      `skipped "odd": its lock file isn't a regular file`,
+      "removed \"{leftover}\": 8.0 KiB, left by an earlier run",
+      "freed 8.0 KiB (8192 bytes) of the 8.0 KiB asked for",
+    ])
+
+    expect run_command("root --free 8K") == CommandResult { exit_code: 3, stdout }
+  })
+}
+
 test "a job whose name only looks like a leftover's is a tree like any other" with scenarios {
   suffix = each("", "service", "0123456789abcde", "0123456789abcdef0", "0123456789abcdeg")
   with_three_jobs(() => {
