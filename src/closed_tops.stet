@@ -10,10 +10,6 @@ const set_group_id = 0o2000
 
 // Whether this is the user's own top, with a mode that hides the lock file and can be put back.
 pub fn is_closed(top: Folder, lock_name: [u8]) -> Bool {
-  claim if result {
-    (top.details.mode & 0o500) == 0o400 and Process.user() returned top.details.user
-  }
-
   if (top.details.mode & 0o500) != 0o400 or top.details.user != Process.user() { return false }
   if not can_keep_mode(top.details) { return false }
 
@@ -31,7 +27,12 @@ fn can_keep_mode(details: Metadata) -> Bool {
 
 // Returns none, and changes nothing, unless the top is closed. Fails with a Skip.
 pub fn open(root: Folder, name: [u8], top: FileKey, lock_name: [u8]) -> Custody? {
-  claim before Custody.open_top(held) { held.top().key() == top and is_closed returned true }
+  claim before Custody.open_top(held) {
+    held.top().key() == top
+      and (held.top().details.mode & 0o500) == 0o400
+      and any Process.user() returned user { held.top().details.user == user }
+  }
+
   claim (succeeds and result is not none) == Custody.open_top returned _
 
   held = Custody.open(root, name, top) catch reason { fail Skip.of(reason) }

@@ -89,6 +89,7 @@ claim never uses Custody.set_mode except [
 claim never uses Custody.open_top except [closed_tops.open]
 claim never uses closed_tops.open except [survey.inspect, cleaner.check_and_remove]
 claim never uses Custody.make_writable except [removal.remove]
+claim never uses Custody.make_readable except [removal.remove]
 claim never uses Custody.remove except [removal.Sweep.remove_and_count]
 claim never uses removal.remove except [cleaner.check_and_remove]
 

@@ -15,6 +15,9 @@ pub fn tree(
   new_folders: Size = usual_new_folders,
   new_names: Size = usual_new_names,
 ) -> Tree {
+  claim if succeeds { result.top == (old top).key() }
+  claim if succeeds and (old top).created is some(created) { created <= result.last_used }
+
   var budget = Allowance.new(Clock.now(), new_folders, new_names)
 
   // A copy can keep the dates of its original, but nothing can backdate a folder's creation.
