@@ -363,6 +363,48 @@ test "a refilling tree frees nothing if what's left of it can't all be measured"
   }
 }
 
+// Plays a stray process that has always just renamed the folder "restless" when it's looked for.
+type Renamer {}
+
+Renamer is FileInfo {
+  fn stat(self, at: system.At, follow: Bool) -> FileInfo.stat {
+    if at is :below(_, name) and name == "restless" { return :failed(:missing) }
+    FileInfo.stat(at, follow)
+  }
+
+  forward stat_of,
+    id_of,
+    open_parent,
+    read_folder,
+    read_names,
+    read_link_in,
+    disk_space,
+    get_attribute,
+    read_attributes,
+    check_access,
+    has_writer_in,
+    real_path_of,
+    take_cause,
+    forget_causes,
+    are_new_files_private
+}
+
+test "a tree that grows in a folder which keeps being renamed frees nothing" {
+  io.make_folders("root/job/restless")
+  make_file("root/job/big", 65536)
+  tree = if each(true, false) {
+    measure_job()
+  } else {
+    with FileInfo = Renamer {} { measure_job() }
+  }
+
+  make_file("root/job/restless/bigger", 1 << 20)
+  with FileInfo = Renamer {} {
+    done = remove(open_folder("root"), tree, ".lock")
+    expect done.outcome is :unfinished(:refilling, _) and done.bytes == 0
+  }
+}
+
 test "a stuck tree counts for what was removed, though it couldn't all be measured" {
   io.make_folders("root/job/shut/mount")
   make_file("root/job/shut/mount/file", 1)
