@@ -73,6 +73,8 @@
   partly measured, or gets another attempt. If it's the root's listing, the run exits with 2.
 - A tree that takes more than one attempt counts for no more than it has shrunk by, if it could all
   be measured. Otherwise all that was removed counts, unless it's abandoned for refilling.
+- An abandoned tree also counts for 0 B if a name in it went between being listed and being looked
+  at, in either measurement, since that may have been renamed and not deleted.
 - An unfinished tree stays under its `.cleaning-` name, with its folders rearranged, and the run goes
   on to the next tree. Any tree that's named `.cleaning-` and 16 hex digits counts as a leftover, and
   `--min-age` doesn't keep it.

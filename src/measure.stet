@@ -53,7 +53,11 @@ fn count_entries(edit found: Tree, folder: Folder, edit budget: Allowance) -> Na
     listing = folder.list(budget.new_names)
     if not listing.is_whole { found.is_partly_measured = true }
     for name in listing.names {
-      details = folder.examine(name) else continue
+      details = folder.examine(name) else {
+        found.has_missed_names = true
+        continue
+      }
+
       count(edit found, details)
       if details.kind is not :folder { continue }
       if budget.admits(details.changed) {

@@ -18,6 +18,7 @@ pub data Tree {
   usage: Usage,
   is_leftover: Bool = false,         // An earlier run began to remove it.
   is_partly_measured: Bool = false,  // It may hold more than `usage` says.
+  has_missed_names: Bool = false,    // A name went as it was measured, and may only have moved.
 }
 
 // Leftovers are of no use to any job, and their removal has made them look fresh, so they go first.

@@ -64,8 +64,10 @@ pub fn remove(
 
   // A tree that keeps refilling has only freed what two whole measurements show it to have lost.
   claim if result.outcome is :unfinished(:refilling, _) and result.bytes > 0 {
-    not tree.is_partly_measured and any measure.tree returned rest {
-      not rest.is_partly_measured and result.bytes <= plan.space_in(tree) - plan.space_in(rest)
+    not tree.is_partly_measured and not tree.has_missed_names and any measure.tree returned rest {
+      not rest.is_partly_measured
+        and not rest.has_missed_names
+        and result.bytes <= plan.space_in(tree) - plan.space_in(rest)
     }
   }
 
@@ -87,10 +89,12 @@ pub fn remove(
 // `rest` is what's left of the tree, if that could be measured. A tree that keeps refilling may
 // have grown by any amount where it wasn't seen.
 fn Sweep.unfinished_bytes(self, obstacle: Obstacle, measured: Tree, rest: Tree?) -> Size {
-  is_all_measured = not measured.is_partly_measured and rest?.is_partly_measured == false
-  if obstacle is :refilling and not is_all_measured { return 0 }
+  is_certain = is_all_measured(measured) and rest is some(left) and is_all_measured(left)
+  if obstacle is :refilling and not is_certain { return 0 }
   @net_bytes(measured, rest.map(tree => plan.space_in(tree)) else 0)
 }
+
+fn is_all_measured(tree: Tree) -> Bool { not tree.is_partly_measured and not tree.has_missed_names }
 
 // Each retry removes what has been written since the attempt before, which gives back nothing that
 // the disk was short of. So a tree that needed one counts for no more than it has shrunk by.
