@@ -1,26 +1,9 @@
 # Notes
 
 ## Open questions about the spec
-- **Where is a job's lock file, and how is it held?** The spec doesn't say. Here it's `.lock` in the
-  job's top folder (`--lock-name` changes the name), and any flock or fcntl lock on it counts. A
-  lock file that merely exists protects nothing, and nor does one beside the tree, such as
-  `job.lock`.
-- **What if the request can't be met?** Here every tree that may be removed is removed, and the run
-  reports the shortfall. The other reading is to remove nothing.
 - **Does a closed top get its mode back if it's moved out of the root while it's open?** Here it
   doesn't, even if its job holds the lock, since nothing outside the root may be changed. It keeps
   the owner's rights. One that's renamed within the root does get its mode back.
-- **Should `--min-age` keep a tree that can't all be read?** Here it goes by what was seen, so a file
-  that was just rewritten in an unreadable folder doesn't protect its tree. The other choice is to
-  keep every such tree, which a run with `--min-age` and without root could then never remove.
-- **Does a file that a process has open give its space back?** Here it's counted, though the space
-  only returns when it's closed. Leaving it out takes a search of /proc, and would cost more trees.
-- **How deep must removal go while folders can't be renamed, as on a full disk?** Here it's 64 levels,
-  and a deeper tree is unfinished until there's room. Going further takes a weaker or a much slower
-  check that each folder is still in the root.
-- **Does a folder that's moved out as it's being emptied count as outside?** Here it does from the
-  next check on, so the one call in between can still change it (see README.md). Closing that gap
-  takes a root that's a mount of its own, which no rename can leave. The cleaner doesn't ask for one.
 
 ## What must always hold
 1. Nothing outside the root is deleted or has its permissions changed, whatever is swapped or moved
@@ -30,7 +13,7 @@
 4. Only space that would really come back is counted: not the holes in a sparse file, and not a file
    that keeps a name somewhere else.
 5. A dry run changes nothing.
-6. No tree is too deep, too read-only or too oddly named to remove, so long as its lock can be seen.
+6. No tree is too deep, too read-only or too oddly named to remove.
 7. The run ends even if a tree keeps refilling, and a tree that's still there is never reported as
    removed.
 8. `--min-age` keeps a job's tree that was made within that time, whatever its files' dates, where
@@ -39,11 +22,16 @@
 ## Other rules
 - Files and symbolic links directly in the root are left alone, and so is `lost+found`.
 - The root can't be `/`. It may be named through a link.
+- If the request can't be met, every tree that may go is removed, and the shortfall is reported.
+- A lock file that merely exists protects nothing, and nor does one beside the tree, such as
+  `job.lock`.
 - One run at a time may use a root, dry or not. A second exits with 2.
 - Trees of the same age go in order of name. A stale tree goes in its turn even if it frees little.
 - A modification time that's later than the file's last change counts as that change, so a date in
   the future doesn't protect a tree. Reading a file doesn't make its tree fresher, and nor does a
   chmod or a hard link that's made elsewhere.
+- A tree that can't all be read is as old as what was seen of it, so a file that was just rewritten
+  in an unreadable folder doesn't protect it.
 - A tree is measured again when its turn comes, and is skipped if it's too fresh by then. The order
   of the trees stays as the survey found it.
 - Measuring takes each lock for an instant, so a job that tries its lock without waiting may be
@@ -51,12 +39,15 @@
 - A lease on a lock file holds the run up until Linux breaks it, which usually takes 45 s.
 - A tree with no lock file is given one while it's being removed. If that can't be made, as on a
   full disk, or is deleted, the removal stops as soon as a job makes and locks one.
+- While folders can't be renamed, as on a full disk, removal goes 64 levels down. A deeper tree is
+  unfinished until there's room.
 - If the root can't be written, each tree is skipped as it is, without being given a lock file.
 - If a job gets a tree's lock once its removal has begun, the tree is reported as unfinished.
 - A tree is skipped if it has a mounted folder or a btrfs subvolume in it. A mounted file isn't
   noticed: it's in the estimate, and its tree is removed around it and reported as unfinished.
 - A tree is skipped, as one that couldn't be checked, if its top folder or lock file can't be read,
-  or if its lock file isn't a regular file. So is any name in the root that can't be examined.
+  if its lock file isn't a regular file, or if it can't be renamed. So is any name in the root that
+  can't be examined.
 - A closed top that's kept ends the run with the mode, names and age that it had, unless its job
   chose another mode while it was open. If its mode can't be put back, the tree is skipped with that
   reason, as one that couldn't be checked.

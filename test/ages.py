@@ -37,7 +37,8 @@ os.link("root/old/output", "kept")
 code, lines = clean("--free", "1M", "--dry-run")
 for line, name in zip(lines, ["old", "new"]):
     made = time.strftime("%F %T", time.gmtime(created(f"root/{name}")))
-    assert line.startswith(f'would remove "{name}"') and line.endswith(f"last used {made} UTC"), lines
+    assert line.startswith(f'would remove "{name}"'), lines
+    assert line.endswith(f"last used {made} UTC"), lines
 
 for flags in [["--dry-run"], []]:
     code, lines = clean("--free", "1M", "--min-age", "1h", *flags)

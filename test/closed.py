@@ -66,4 +66,5 @@ if os.geteuid() == 0:
         for flags in [[], ["--dry-run"]]:
             code, lines = clean("--free", "0", *flags)
             assert state(name) == before, (name, state(name), before)
-            assert code == 3 and f'skipped "{name}": can\'t check its lock: access is denied' in lines
+            assert code == 3, lines
+            assert f'skipped "{name}": can\'t check its lock: access is denied' in lines

@@ -139,7 +139,7 @@ if AS_OWNER or os.geteuid() != 0:
         write(f"{path}/output", MIB)
     os.chmod("root/job/shut", 0)
     with strays(6, refill):
-        os.rename("root/job", "root/.cleaning-0123456789abcdef")  # So it's first, though it's fresh.
+        os.rename("root/job", "root/.cleaning-0123456789abcdef")  # So that it goes first.
         time.sleep(0.2)
         code, lines = clean("--free", "1")
         left = os.listdir("root")
