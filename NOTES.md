@@ -1,15 +1,14 @@
 # Notes
 
 ## Open questions about the spec
-- **Does a closed top get its mode back if it's moved out of the root while it's open?** Here it
-  doesn't, even if its job holds the lock, since nothing outside the root may be changed. It keeps
-  the owner's rights. One that's renamed within the root does get its mode back.
+None.
 
 ## What must always hold
 1. Nothing outside the root is deleted or has its permissions changed, whatever is swapped or moved
    during the run.
 2. A job that holds its lock keeps its tree, and the mode of its top.
-3. The stalest trees go first, and no tree goes once enough space has come back.
+3. The stalest trees go first, and no tree goes once the goal is met: by the space that has come
+   back for `--free`, and by what the disk shows for a level.
 4. Only space that would really come back is counted: not the holes in a sparse file, and not a file
    that keeps a name somewhere else.
 5. A dry run changes nothing.
@@ -18,11 +17,27 @@
    removed.
 8. `--min-age` keeps a job's tree that was made within that time, whatever its files' dates, where
    the disk records creation.
+9. With a level, no tree's removal begins unless the disk was seen to be short after that tree's
+   last measurement.
+10. A real run only says that there's enough room if the disk itself showed that, after the run's
+    last removal.
 
 ## Other rules
 - Files and symbolic links directly in the root are left alone, and so is `lost+found`.
 - The root can't be `/`. It may be named through a link.
 - If the request can't be met, every tree that may go is removed, and the shortfall is reported.
+- A run with a level starts if the disk lacks the low end of any level, and then works toward the
+  high end of all of them. A shortfall is from the high end, in whole bytes or inodes.
+- A percentage is of the disk's figures at each reading, so it follows a disk that's resized.
+- The first reading after the start that shows enough room, or that fails, ends the run. One that
+  fails isn't tried again, and its cause goes to standard error.
+- A disk that can't be read at the start exits with 2. One that stops giving a level's figure later
+  on counts as one that can't be read.
+- A level is for the disk of the root that was opened, even if the root is then renamed or the link
+  that named it is changed. If no path leads to that root any more, the disk can't be read.
+- A dry run with nothing to do prints the same line as a real run. Either still needs the root's
+  lock.
+- A range has exactly two dots between its ends, so `1G...5G` is malformed.
 - A lock file that merely exists protects nothing, and nor does one beside the tree, such as
   `job.lock`.
 - One run at a time may use a root, dry or not. A second exits with 2.
@@ -51,6 +66,9 @@
 - A closed top that's kept ends the run with the mode, names and age that it had, unless its job
   chose another mode while it was open. If its mode can't be put back, the tree is skipped with that
   reason, as one that couldn't be checked.
+- A closed top that's moved out of the root while it's open keeps the owner's rights, even if its
+  job holds the lock, since nothing outside the root may be changed. One that's renamed within the
+  root gets its mode back.
 - A set-group-ID top isn't opened unless the cleaner's user is in its group, since Linux would drop
   that bit for good. It's skipped as one whose lock can't be checked.
 - A closed top that's dated in the future is given the date of its last change before it's opened.
