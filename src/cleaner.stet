@@ -2,7 +2,7 @@
 import system { Disk, Stdout }
 import ./closed_tops
 import ./folders { Folder }
-import ./plan { Tree }
+import ./plan { Amount, Tree }
 import ./removal { Removal }
 import ./report
 import ./survey { Policy, Skip }
@@ -16,15 +16,17 @@ pub fn preview(root: Folder, goal: Int, policy: Policy) -> Summary {
   claim before Disk.open(at, mode, _) { at is :below(_, _) and mode is :read | :write }
 
   // It estimates for the surveyed trees, in their order.
-  claim before plan.estimate(trees, bytes) {
-    bytes == goal and any survey.run(_, _) returned found { found.trees == trees }
+  claim before plan.estimate(trees, wanted) {
+    wanted.bytes == goal
+      and wanted.inodes == 0
+      and any survey.run(_, _) returned found { found.trees == trees }
   }
 
   var summary = Summary {}
   trees = find_trees(root, policy, edit summary)
-  for at, bytes in plan.estimate(trees, goal) {
-    say(report.would_remove(trees[at], bytes))
-    summary.bytes += bytes
+  for at, gain in plan.estimate(trees, Amount { bytes: goal }) {
+    say(report.would_remove(trees[at], gain.bytes))
+    summary.bytes += gain.bytes
   }
 
   say(report.total("would free", summary.bytes, goal))

@@ -1,4 +1,4 @@
-// Walks a job's tree, to find how much space it holds and when it was last used.
+// Walks a job's tree, to find the space and inodes that it holds and when it was last used.
 import system { FileTime, FsError }
 import unix { Metadata }
 import ./allowance { Allowance, usual_new_folders, usual_new_names }
@@ -77,16 +77,18 @@ fn count(edit found: Tree, details: Metadata) {
   claim found.last_used == max(old found.last_used, min(details.modified, details.changed))
   claim found.usage.own_bytes == old found.usage.own_bytes + folders.space_freed_by(details)
   claim if details.kind is :folder or details.links <= 1 {
-    found.usage.shared == old found.usage.shared
+    found.usage.own_inodes == old found.usage.own_inodes + 1
+      and found.usage.shared == old found.usage.shared
   } else {
-    found.usage.shared
-      == old found.usage.shared + [
-        SharedName {
-          file: folders.key_of(details),
-          name_count: details.links,
-          bytes: details.blocks * 512,
-        },
-      ]
+    found.usage.own_inodes == old found.usage.own_inodes
+      and found.usage.shared
+        == old found.usage.shared + [
+          SharedName {
+            file: folders.key_of(details),
+            name_count: details.links,
+            bytes: details.blocks * 512,
+          },
+        ]
   }
 
   found.last_used = max(found.last_used, last_written(details))
@@ -96,6 +98,7 @@ fn count(edit found: Tree, details: Metadata) {
     found.usage.shared.push(SharedName { file, name_count: details.links, bytes })
   } else {
     found.usage.own_bytes += bytes
+    found.usage.own_inodes += 1
   }
 }
 

@@ -23,6 +23,7 @@ test "every level of a deep tree is counted, whichever way the walk turns first"
 
   found = measure_job()
   expect found.usage.own_bytes == 200 * 4096 + 301 * space_at("job")
+  expect found.usage.own_inodes == 200 + 301
   expect not found.is_partly_measured
 }
 
@@ -35,6 +36,7 @@ test "a link's target isn't counted, and a hard link is kept apart" {
 
   usage = measure_job().usage
   expect usage.own_bytes == space_at("job") + space_at("job/link")
+  expect usage.own_inodes == 2
   expect usage.shared is [SharedName { name_count: 2, bytes: 65536, .. }]
 }
 

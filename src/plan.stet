@@ -1,4 +1,4 @@
-// Decides the order in which trees go, and how much space each would give back. It uses no ports.
+// Decides the order in which trees go, and how much each would give back. It uses no ports.
 import system { FileTime }
 
 // Identifies a file or a folder, whatever names it has.
@@ -7,8 +7,16 @@ pub data FileKey { device: Int, inode: Int }
 // One name of a file that has several hard links. `bytes` come back only with the last of them.
 pub data SharedName { file: FileKey, name_count: Int, bytes: Size }
 
-// The disk space under a tree. `own_bytes` covers its folders and the files that have one name.
-pub data Usage { own_bytes: Size = 0, shared: List<SharedName> = [] }
+// What a tree takes up. The `own` figures cover its folders and the files that have one name.
+pub data Usage { own_bytes: Size = 0, own_inodes: Size = 0, shared: List<SharedName> = [] }
+
+// Some space and some inodes.
+pub data Amount { bytes: Int = 0, inodes: Int = 0 } where bytes >= 0 and inodes >= 0
+
+fn Amount.add(edit self, more: Amount) {
+  @bytes += more.bytes
+  @inodes += more.inodes
+}
 
 // A job's tree, as it was measured.
 pub data Tree {
@@ -44,25 +52,29 @@ spec fn may_go_before(first: Tree, second: Tree) -> Bool {
   }
 }
 
-// Returns the space that would come back with each tree, if they were removed in this order. It
-// stops at the first tree that meets the goal.
-pub fn estimate(trees: [Tree], goal: Int) -> List<Size> {
+// Returns what would come back with each tree, if they were removed in this order. It stops at the
+// first tree that meets the goal, for both space and inodes.
+pub fn estimate(trees: [Tree], goal: Amount) -> List<Amount> {
   claim result.size <= trees.size
-  claim every count in 0..=result.size { result[..count].sum() == space_from(trees[..count]) }
+  claim every count in 0..=result.size {
+    result[..count].sum(gain => gain.bytes) == space_from(trees[..count])
+      and result[..count].sum(gain => gain.inodes) == inodes_from(trees[..count])
+  }
 
   // Enough trees are chosen, if there are enough, and none is chosen after that.
-  claim result.size == trees.size or space_from(trees[..result.size]) >= goal
-  claim every count in 0..result.size { space_from(trees[..count]) < goal }
+  claim result.size == trees.size or would_meet(trees[..result.size], goal)
+  claim every count in 0..result.size { not would_meet(trees[..count], goal) }
 
-  var gains = List<Size>(), total = 0, ledger = Ledger {}
+  var gains = List<Amount>(), total = Amount {}, ledger = Ledger {}
   for at, tree in trees {
-    invariant gains.size == at and total == gains.sum() and total == space_from(trees[..at])
-    invariant ledger.gone == shared_names(trees[..at])
+    invariant gains.size == at and ledger.gone == shared_names(trees[..at])
+    invariant total.bytes == gains.sum(gain => gain.bytes) == space_from(trees[..at])
+    invariant total.inodes == gains.sum(gain => gain.inodes) == inodes_from(trees[..at])
 
-    if total >= goal { break }
-    gain = tree.usage.own_bytes + ledger.remove_names(tree.usage.shared)
+    if total.bytes >= goal.bytes and total.inodes >= goal.inodes { break }
+    gain = ledger.remove_tree(tree.usage)
     gains.push(gain)
-    total += gain
+    total.add(gain)
   }
 
   gains
@@ -73,32 +85,34 @@ pub fn space_in(tree: Tree) -> Size {
   claim result == tree.usage.own_bytes + shared_space(tree.usage.shared)
 
   var ledger = Ledger {}
-  tree.usage.own_bytes + ledger.remove_names(tree.usage.shared)
+  ledger.remove_tree(tree.usage).bytes
 }
 
 // How many names of each shared file have gone so far.
 type Ledger { counts: Map<FileKey, Int> = Map(), gone: ProofOnly<[SharedName]> = proof_only([]) }
   claim every file: FileKey { (@counts.get(file) else 0) == count_of(file, @gone) }
 
-// Returns the file's size if this was its last name, and otherwise 0.
-fn Ledger.remove_name(edit self, name: SharedName) -> Size {
+// Returns the file's size and its inode if this was its last name, and otherwise nothing.
+fn Ledger.remove_name(edit self, name: SharedName) -> Amount {
   claim @gone == old @gone + [name]
-  claim result == shared_space(@gone) - shared_space(old @gone)
+  claim result.bytes == shared_space(@gone) - shared_space(old @gone)
+  claim result.inodes == shared_inodes(@gone) - shared_inodes(old @gone)
 
   count = (@counts.get(name.file) else 0) + 1
   @counts[name.file] = count
   @gone = proof_only(@gone + [name])
-  if count == name.name_count { name.bytes } else { 0 }
+  if count == name.name_count { Amount { bytes: name.bytes, inodes: 1 } } else { Amount {} }
 }
 
-fn Ledger.remove_names(edit self, names: [SharedName]) -> Size {
-  claim @gone == old @gone + names
-  claim result == shared_space(@gone) - shared_space(old @gone)
+fn Ledger.remove_tree(edit self, usage: Usage) -> Amount {
+  claim @gone == old @gone + usage.shared
+  claim result.bytes == usage.own_bytes + shared_space(@gone) - shared_space(old @gone)
+  claim result.inodes == usage.own_inodes + shared_inodes(@gone) - shared_inodes(old @gone)
 
-  var bytes = 0
-  for name in names { bytes += @remove_name(name) }
+  var gain = Amount { bytes: usage.own_bytes, inodes: usage.own_inodes }
+  for name in usage.shared { gain.add(@remove_name(name)) }
 
-  bytes
+  gain
 }
 
 spec fn count_of(file: FileKey, names: [SharedName]) -> Int {
@@ -117,16 +131,31 @@ spec fn shared_space(names: [SharedName]) -> Int {
   shared_space(names[..names.size - 1]) + if is_last_name { last.bytes } else { 0 }
 }
 
+// The inodes that come back when these names are removed: one for each file that has no others.
+spec fn shared_inodes(names: [SharedName]) -> Int {
+  last = names.last() else return 0
+  is_last_name = count_of(last.file, names) == last.name_count
+  shared_inodes(names[..names.size - 1]) + if is_last_name { 1 } else { 0 }
+}
+
 // The space that comes back when all of these trees are removed.
 spec fn space_from(trees: [Tree]) -> Int {
   trees.sum(tree => tree.usage.own_bytes) + shared_space(shared_names(trees))
+}
+
+spec fn inodes_from(trees: [Tree]) -> Int {
+  trees.sum(tree => tree.usage.own_inodes) + shared_inodes(shared_names(trees))
+}
+
+spec fn would_meet(trees: [Tree], goal: Amount) -> Bool {
+  space_from(trees) >= goal.bytes and inodes_from(trees) >= goal.inodes
 }
 
 // Files that keep a name somewhere else add nothing to an estimate.
 pub proof fn links_kept_elsewhere_count_for_nothing(names: [SharedName]) {
   require every name in names { count_of(name.file, names) < name.name_count }
 
-  claim shared_space(names) == 0
+  claim shared_space(names) == 0 and shared_inodes(names) == 0
 
   if names.size > 0 {
     links_kept_elsewhere_count_for_nothing(names[..names.size - 1])
