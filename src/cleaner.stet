@@ -2,93 +2,118 @@
 import system { Disk, Stdout }
 import ./closed_tops
 import ./folders { Folder }
+import ./goals { Goal, Standing }
 import ./plan { Amount, Tree }
 import ./removal { Removal }
 import ./report
 import ./survey { Policy, Skip }
 
 // `has_trouble` means that some tree needs the operator's attention.
-pub data Summary { bytes: Size = 0, has_trouble: Bool = false }
+pub data Summary { bytes: Size = 0, has_trouble: Bool = false, standing: Standing = :met }
 
-// Says what a real run would remove.
-pub fn preview(root: Folder, goal: Int, policy: Policy) -> Summary {
+pub fn do_nothing() -> Summary {
+  say(report.nothing_to_do)
+  Summary {}
+}
+
+// Says what a real run would remove to get `wanted` back.
+pub fn preview(root: Folder, goal: Goal, wanted: Amount, policy: Policy) -> Summary {
   // It opens nothing by a path, and creates nothing.
   claim before Disk.open(at, mode, _) { at is :below(_, _) and mode is :read | :write }
 
   // It estimates for the surveyed trees, in their order.
-  claim before plan.estimate(trees, wanted) {
-    wanted.bytes == goal
-      and wanted.inodes == 0
-      and any survey.run(_, _) returned found { found.trees == trees }
+  claim before plan.estimate(trees, amount) {
+    amount == wanted and any survey.run(_, _) returned found { found.trees == trees }
   }
 
-  var summary = Summary {}
+  var summary = Summary {}, lacking = wanted
   trees = find_trees(root, policy, edit summary)
-  for at, gain in plan.estimate(trees, Amount { bytes: goal }) {
+  for at, gain in plan.estimate(trees, wanted) {
     say(report.would_remove(trees[at], gain.bytes))
     summary.bytes += gain.bytes
+    lacking = lacking.less(gain)
   }
 
-  say(report.total("would free", summary.bytes, goal))
+  summary.standing = Standing.of(lacking)
+  summary.conclude(:dry, goal)
   summary
 }
 
-pub fn clean(root: Folder, goal: Int, policy: Policy) -> Summary {
+pub fn clean(root: Folder, goal: Goal, policy: Policy) -> Summary {
   // It opens nothing by a path.
   claim before Disk.open(at, _, _) { at is :below(_, _) }
 
   // It takes the surveyed trees in order, for as long as the goal isn't met.
-  claim before check_and_remove(_, tree, _) {
-    bytes_freed() < goal and any survey.run(_, _) returned found {
+  claim before check_and_remove(_, tree, _, _, _) {
+    (if goal is :free(bytes) { bytes_freed() < bytes }) and any survey.run(_, _) returned found {
       found.trees.get(check_and_remove.calls.size) == tree
     }
   }
 
   claim if succeeds { result.bytes == bytes_freed() }
-  claim if succeeds and result.bytes < goal {
+  claim if succeeds and result.standing is :short(_) {
     any survey.run(_, _) returned found { check_and_remove.calls.size == found.trees.size }
   }
 
   var summary = Summary {}
   trees = find_trees(root, policy, edit summary)
-  summary.remove_in_order(root, trees, goal, policy)
-  say(report.total("freed", summary.bytes, goal))
+  summary.standing = summary.remove_in_order(root, trees, goal, policy) catch ending { ending }
+  summary.conclude(:real, goal)
   summary
 }
 
-// Goes by the space that each removal gave back, and not by the estimate. So a tree that has been
-// locked or has shrunk since the survey is made up for by the next one.
-fn Summary.remove_in_order(edit self, root: Folder, trees: [Tree], goal: Int, policy: Policy) {
-  claim before check_and_remove(_, tree, _) {
-    trees.get(check_and_remove.calls.size) == tree and old @bytes + bytes_freed() < goal
+// Goes by what has really come back, and not by the estimate. So a tree that has been locked or has
+// shrunk since the survey is made up for by the next one. Fails with a Standing if it stops early.
+fn Summary.remove_in_order(
+  edit self,
+  root: Folder,
+  trees: [Tree],
+  goal: Goal,
+  policy: Policy,
+) -> Standing {
+  claim before check_and_remove(_, tree, _, _, _) {
+    trees.get(check_and_remove.calls.size) == tree
+      and if goal is :free(bytes) { old @bytes + bytes_freed() < bytes }
   }
 
   claim @bytes == old @bytes + bytes_freed()
-  claim @bytes >= goal or check_and_remove.calls.size == trees.size
+  claim if succeeds { check_and_remove.calls.size == trees.size }
 
   for at, tree in trees {
     invariant check_and_remove.calls.size == at and @bytes == old @bytes + bytes_freed()
 
-    if @bytes >= goal { break }
-    @record(tree, check_and_remove(root, tree, policy))
+    goal.stop_unless_short(root, @bytes)
+    @record(tree, check_and_remove(root, tree, goal, @bytes, policy))
   }
+
+  goal.standing(root, @bytes)
 }
 
 spec fn bytes_freed() -> Int {
   check_and_remove.calls.sum(call => call.result?.bytes else 0)
 }
 
-// The survey may be minutes old by a tree's turn, and a job may have used the tree since.
-fn check_and_remove(root: Folder, surveyed: Tree, policy: Policy) -> Removal {
+// The survey may be minutes old by a tree's turn, and a job may have used the tree since. Fails
+// with a Standing if the run is to end without this tree.
+fn check_and_remove(
+  root: Folder,
+  surveyed: Tree,
+  goal: Goal,
+  freed: Size,
+  policy: Policy,
+) -> Removal {
   claim before removal.remove(_, tree, _, _) { tree.top == surveyed.top }
   claim removal.remove.calls.size <= 1
-  claim removal.remove returned result
-    or (result.outcome is :skipped(_)
-      and result.bytes == 0
-      and every removal.remove returned done { done.outcome is :skipped(_) and done.bytes == 0 })
+  claim if fails { removal.remove never called }
+  claim if succeeds {
+    removal.remove returned result
+      or (result.outcome is :skipped(_)
+        and result.bytes == 0
+        and every removal.remove returned done { done.outcome is :skipped(_) and done.bytes == 0 })
+  }
 
   // A top that it opens is closed again if the tree is kept.
-  claim if result.outcome is :skipped(_) {
+  claim if fails or result.outcome is :skipped(_) {
     after closed_tops.open returned some(_) { closed_tops.close called }
   }
 
@@ -96,11 +121,14 @@ fn check_and_remove(root: Folder, surveyed: Tree, policy: Policy) -> Removal {
     tree = survey.inspect(root, surveyed.name, policy)
     if tree.top != surveyed.top { fail Skip.replaced }
 
+    // Measuring can take minutes, in which others may have made room.
+    goal.stop_unless_short(root, freed)
+
     opened = closed_tops.open(root, tree.name, tree.top, policy.lock_name)
     done = removal.remove(root, tree, policy.lock_name)
     if done.outcome is :skipped(_) { closed_tops.close(opened) }
     done
-  } catch why {
+  } catch Skip(why) {
     Removal { outcome: :skipped(why) }
   }
 }
@@ -134,6 +162,17 @@ fn Summary.skip(edit self, name: [u8], why: Skip) {
 
   say(report.skipped(name, why))
   if why.is_trouble() { @has_trouble = true }
+}
+
+// Standard error goes first, so that the total is the last line even in a log of both.
+fn Summary.conclude(self, run: report.Run, goal: Goal) {
+  if goal is :keep(_, _) {
+    for line in report.complaints(@standing) {
+      Log.line("scratch-cleaner: {system.unquoted_line(line)}")
+    }
+  }
+
+  say(report.total(run, @bytes, goal, @standing))
 }
 
 // Lines go out as they happen, so that a run that's killed leaves a record. The log may be on the

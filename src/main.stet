@@ -1,4 +1,5 @@
 // scratch-cleaner ROOT --free SIZE
+// scratch-cleaner ROOT [--keep-free LEVEL] [--keep-inodes LEVEL]
 import cli
 import io
 import settings
@@ -8,6 +9,8 @@ import ./cleaner { Summary }
 import ./closed_tops
 import ./custody { Custody }
 import ./folders { Folder }
+import ./goals { Goal }
+import ./levels { Levels }
 import ./locks
 import ./removal
 import ./survey { Policy }
@@ -15,14 +18,21 @@ import ./survey { Policy }
 // Frees space by deleting the stalest of the folders in ROOT, each of which is one job's tree.
 data Options {
   root: cli.File,
-  free: Text,                     // how much space to recover, such as 500M or 20G
+  free: Text?,                    // how much space to recover, such as 500M or 20G
+  keep_free: Text?,               // how much space to keep free, such as 50G, 20% or 10%..20%
+  keep_inodes: Text?,             // how many inodes to keep free, such as 100000 or 10%..20%
   dry_run: Bool,                  // say what would be removed, and change nothing
   min_age: Duration = 0s,         // keep trees that were used more recently than this
   lock_name: LockName = ".lock",  // the name of the lock file in each tree
 }
 
 Options is cli.Cli {
-  root as "ROOT", dry_run as "-n --dry-run", free as "--free SIZE", lock_name as "--lock-name NAME"
+  root as "ROOT"
+  free as "--free SIZE"
+  keep_free as "--keep-free LEVEL"
+  keep_inodes as "--keep-inodes LEVEL"
+  dry_run as "-n --dry-run"
+  lock_name as "--lock-name NAME"
 }
 
 type LockName = Text
@@ -39,6 +49,7 @@ claim never uses files except [
   FileInfo.id_of,
   FileInfo.read_names,
   FileInfo.real_path_of,
+  FileInfo.disk_space,
   Disk.is_locked,
   FileControl.check_write_access_in,
   io.Folder.open_to_edit,
@@ -96,29 +107,65 @@ claim never uses removal.remove except [cleaner.check_and_remove]
 fn main() -> u8 {
   claim if run failed _ { result == 2 }
   claim every run(_, goal) returned summary {
-    (result == 1) == (summary.bytes < goal)
-      and (result == 3) == (summary.bytes >= goal and summary.has_trouble)
+    (result == 1) == (summary.standing is not :met)
+      and (result == 3) == (summary.standing is :met and summary.has_trouble)
       and result is 0 | 1 | 3
+      and if goal is :free(bytes) { (result == 1) == (summary.bytes < bytes) }
   }
 
   options = cli.read<Options>(program) catch e { return cli.report(e) }
-  goal = settings.SizeBase.binary.parse_size(options.free)
-    else return cli.report(cli.invalid(program, "--free has to be a size, such as 500M or 20G"))
-
+  goal = goal_of(options) catch e { return cli.report(e) }
   summary = run(options, goal) catch e {
     return match e {
       io.Error(cause) => io.report(2, "scratch-cleaner: {cause}")
       FsError(cause) => io.report(2, "scratch-cleaner: can't use the root: {cause}")
+      goals.UnreadableDisk(disk) => io.report(
+        2,
+        "scratch-cleaner: can't read the disk, as --keep-free and --keep-inodes have to: {disk.cause}",
+      )
+      levels.NoFigure(missing) =>
+        io.report(2, "scratch-cleaner: the disk gives no figure for {missing.resource.option}")
       survey.EndlessRoot(_) => io.report(2, "scratch-cleaner: the root keeps gaining names")
       Refusal(:whole_machine) => io.report(2, "scratch-cleaner: the root can't be /")
       Refusal(:other_cleaner) => io.report(2, "scratch-cleaner: another run has locked the root")
     }
   }
 
-  if summary.bytes < goal { 1 } else if summary.has_trouble { 3 } else { 0 }
+  if summary.standing is not :met { 1 } else if summary.has_trouble { 3 } else { 0 }
 }
 
-fn run(options: Options, goal: Int) -> Summary {
+fn goal_of(options: Options) -> Goal {
+  has_level = options.keep_free is not none or options.keep_inodes is not none
+  size = options.free else {
+    if not has_level {
+      fail cli.invalid(program, "--keep-free, --keep-inodes or --free is needed")
+    }
+
+    space = level_of(:space, options.keep_free)
+    inodes = level_of(:inodes, options.keep_inodes)
+    return :keep(Levels { space, inodes }, root_path: options.root.path())
+  }
+
+  if has_level {
+    fail cli.invalid(program, "--free can't be used with --keep-free or --keep-inodes")
+  }
+
+  bytes = settings.SizeBase.binary.parse_size(size)
+    else fail cli.invalid(program, "--free has to be a size, such as 500M or 20G")
+  :free(bytes: bytes)
+}
+
+fn level_of(resource: levels.Resource, given: Text?) -> levels.Level? {
+  levels.parse(resource, try given) catch bad {
+    fail cli.invalid(program, match bad.mistake {
+      :malformed => "{resource.option} has to be a level, such as {resource.examples}"
+      :backwards => "{resource.option} has a range that runs backwards"
+      :half_percentage => "{resource.option} has a percentage at only one end of its range"
+    })
+  }
+}
+
+fn run(options: Options, goal: Goal) -> Summary {
   claim if options.dry_run {
     FileControl.remove_in never called
       and FileControl.remove_folder_in never called
@@ -148,7 +195,8 @@ fn run(options: Options, goal: Int) -> Summary {
     may_open_tops: not options.dry_run,
   }
 
-  if options.dry_run { return cleaner.preview(root, goal, policy) }
+  wanted = goal.wanted_at_start(root) else return cleaner.do_nothing()
+  if options.dry_run { return cleaner.preview(root, goal, wanted, policy) }
   cleaner.clean(root, goal, policy)
 }
 

@@ -295,6 +295,13 @@ test "a run that can't start exits with 2" with scenarios {
       ("root --free lots", "--free has to be a size"),
       ("root --free=-1", "--free has to be a size"),
       ("root --free 1 --lock-name ../x", "has to be one file name"),
+      ("root --keep-free 1P --free 8K", "--free can't be used with --keep-free"),
+      ("root --keep-inodes 1 --free 8K", "--free can't be used with --keep-free or --keep-inodes"),
+      ("root --keep-free 101%", "--keep-free has to be a level"),
+      ("root --keep-free 1P --keep-inodes 1K", "--keep-inodes has to be a level"),
+      ("root --keep-free 20%..10%", "--keep-free has a range that runs backwards"),
+      ("root --keep-inodes 1000..100%", "--keep-inodes has a percentage at only one end"),
+      ("/ --keep-free 0", "the root can't be /"),
       ("nowhere --free 1", "no such file or folder"),
       ("root/old/file --free 1", "isn't a folder"),
       ("/ --free 1", "the root can't be /"),
@@ -303,8 +310,9 @@ test "a run that can't start exits with 2" with scenarios {
       expect result.exit_code == 2 and result.stdout == "" and result.stderr.contains(message)
     }
 
+    expect io.list_names("root") == ["mid", "new", "old"]
     _other_run = io.lock("root/")
-    expect run_command("root --free 1") == CommandResult {
+    expect run_command("root {each("--free 1", "--keep-free 0")}") == CommandResult {
       exit_code: 2,
       stderr: "scratch-cleaner: another run has locked the root\n",
     }
@@ -364,6 +372,59 @@ test "a lock that can't be checked is trouble, though a leftover meets the goal"
     ])
 
     expect run_command("root --free 8K") == CommandResult { exit_code: 3, stdout }
+  })
+}
+
+// A leftover, a fresh tree and one whose lock can't be checked.
+fn with_odd_trees(scene: fn()) {
+  scenarios.run(main, autostart: false, () => {
+    for name in [leftover, "new"] { make_small_tree(name) }
+    io.make_folders("root/odd/.lock")
+    make_file("root/odd/.lock/pid", 2)
+    scene()
+  })
+}
+
+test "a disk that has the low end of every level is left alone" with scenarios {
+  with_odd_trees(() => {
+    before = snapshot("root")
+    expect run_command("root --keep-free 1K..1P --keep-inodes 0%..100% {each("", "-n")}")
+      == CommandResult { stdout: "nothing to do: the disk has enough room\n" }
+    expect snapshot("root") == before
+  })
+}
+
+test "a level that can't be reached takes every tree that may go, and exits with 1" with scenarios {
+  with_odd_trees(() => {
+    skips = lines([
+      `skipped "new": it was used too recently`,
+      `skipped "odd": its lock file isn't a regular file`,
+    ])
+
+    short_of_inodes = "scratch-cleaner: 1000 short of inodes"
+    expect run_command("root --keep-free 1K --keep-inodes 100% --min-age 1h -n") == CommandResult {
+      exit_code: 1,
+      stdout: skips + lines([
+        "would remove \"{leftover}\": 8.0 KiB, left by an earlier run",
+        "would free 8.0 KiB (8192 bytes), but the disk would still be short of inodes",
+      ]),
+      stderr: "scratch-cleaner: 998 short of inodes\n",
+    }
+
+    expect run_command("root --keep-free 1P --keep-inodes 0%..100% --min-age 1h") == CommandResult {
+      exit_code: 1,
+      stdout: skips + lines([
+        "removed \"{leftover}\": 8.0 KiB, left by an earlier run",
+        "freed 8.0 KiB (8192 bytes), but the disk is still short of space and inodes",
+      ]),
+      stderr: lines(["scratch-cleaner: 1.0 PiB short of space", short_of_inodes]),
+    }
+
+    expect run_command("root --keep-free 100% --min-age 1h") == CommandResult {
+      exit_code: 1,
+      stdout: skips + "freed 0 B (0 bytes), but the disk is still short of space\n",
+      stderr: "scratch-cleaner: 4.0 KiB short of space\n",
+    }
   })
 }
 

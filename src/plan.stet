@@ -13,6 +13,11 @@ pub data Usage { own_bytes: Size = 0, own_inodes: Size = 0, shared: List<SharedN
 // Some space and some inodes.
 pub data Amount { bytes: Int = 0, inodes: Int = 0 } where bytes >= 0 and inodes >= 0
 
+// What's still lacking of this amount once `gained` has come back.
+pub fn Amount.less(self, gained: Amount) -> Amount {
+  Amount { bytes: max(@bytes - gained.bytes, 0), inodes: max(@inodes - gained.inodes, 0) }
+}
+
 fn Amount.add(edit self, more: Amount) {
   @bytes += more.bytes
   @inodes += more.inodes

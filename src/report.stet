@@ -2,7 +2,8 @@
 import printf
 import system
 import time
-import ./plan { Tree }
+import ./goals { Goal, Standing }
+import ./plan { Amount, Tree }
 import ./removal { Obstacle }
 import ./survey { Skip }
 
@@ -45,9 +46,52 @@ pub fn would_remove(tree: Tree, bytes: Int) -> Text {
   "would remove {quoted(tree.name)}: {bound}{size(bytes)}, {last_use(tree)}"
 }
 
-pub fn total(verb: Str, bytes: Int, goal: Int) -> Text {
-  shortfall = if bytes < goal { ", which is {size(goal - bytes)} short" } else { "" }
-  "{verb} {size(bytes)} ({bytes} bytes) of the {size(goal)} asked for{shortfall}"
+pub const nothing_to_do = "nothing to do: the disk has enough room"
+
+pub table Run | freed: Str   | has: Str     | is_still: Str {
+  real        | "freed"      | "has"        | "is still"
+  dry         | "would free" | "would have" | "would still be"
+}
+
+pub fn total(run: Run, bytes: Int, goal: Goal, standing: Standing) -> Text {
+  ending = match goal {
+    :free(asked) => {
+      shortfall = if bytes < asked { ", which is {size(asked - bytes)} short" } else { "" }
+      " of the {size(asked)} asked for{shortfall}"
+    }
+    :keep(_, _) => match standing {
+      :met => ", and the disk {run.has} enough room"
+      :short(lacking) => ", but the disk {run.is_still} short of {resources(lacking)}"
+      :unreadable(_) => ", but the disk can't be read"
+    }
+  }
+
+  "{run.freed} {size(bytes)} ({bytes} bytes){ending}"
+}
+
+fn resources(lacking: Amount) -> Str {
+  if lacking.inodes == 0 {
+    "space"
+  } else if lacking.bytes == 0 {
+    "inodes"
+  } else {
+    "space and inodes"
+  }
+}
+
+// The lines for standard error, when a run with levels ends.
+pub fn complaints(standing: Standing) -> List<Text> {
+  var lines = List<Text>()
+  match standing {
+    :met => {}
+    :short(lacking) => {
+      if lacking.bytes > 0 { lines.push("{size(lacking.bytes)} short of space") }
+      if lacking.inodes > 0 { lines.push("{lacking.inodes} short of inodes") }
+    }
+    :unreadable(cause) => lines.push("can't read the disk: {cause}")
+  }
+
+  lines
 }
 
 fn quoted(name: [u8]) -> Text { "{quoted_line(system.decode_file_name(name))}" }
