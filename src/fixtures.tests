@@ -91,3 +91,52 @@ pub Digger is FileInfo {
     forget_causes,
     are_new_files_private
 }
+
+// Gives a disk of 1,000 KiB, with 50 more that are reserved for root, and of 10,000 inodes. The
+// fake disk's own figures have the space that's available, but don't count inodes.
+pub data SmallDisk {}
+
+pub SmallDisk is FileInfo {
+  fn disk_space(self, path: Path) -> FileInfo.disk_space {
+    answer = FileInfo.disk_space(path)
+    :ok(found) = answer else return answer
+    used = count_inodes() catch _ { return :failed(:other) }
+    :ok(unix.DiskSpace {
+      total: 1050 * 1024,
+      free: found.available + 50 * 1024,
+      available: found.available,
+      files: 10_000,
+      files_free: 10_000 - used,
+    })
+  }
+
+  forward stat,
+    stat_of,
+    id_of,
+    open_parent,
+    read_folder,
+    read_names,
+    read_link_in,
+    get_attribute,
+    read_attributes,
+    check_access,
+    has_writer_in,
+    real_path_of,
+    take_cause,
+    forget_causes,
+    are_new_files_private
+}
+
+// How many different files and folders there are below the working folder.
+pub fn count_inodes() -> Int {
+  var inodes = Set<Int>(), waiting: List<Folder> = [open_folder(".")]
+  while waiting.pop() is some(folder) {
+    for name in folder.list(0).names {
+      details = folder.examine(name) else continue
+      inodes.add(details.inode)
+      if details.kind is :folder { waiting.push(folder.open(name)) }
+    }
+  }
+
+  inodes.size
+}

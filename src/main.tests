@@ -820,3 +820,126 @@ test "the estimate and the removal match a simple model" (
       == Job.all.filter(job => not chosen.has(job)).map(job => "{job.name}")
   })
 }
+
+fn main_on_small_disk() -> u8 {
+  with FileInfo = fixtures.SmallDisk {} { main() }
+}
+
+fn set_available(kib: Int) {
+  main_host().edit_disk(disk => { disk.free_bytes = kib * 1024 })
+}
+
+// Makes the trees a, b and c, stalest first, on a disk that then has 150 KiB available. Each has a
+// file of this size, and whatever `fill` adds. Folders take no space on this disk.
+fn with_abc(kib: Int, fill: fn(Str), scene: fn()) {
+  scenarios.run(main_on_small_disk, autostart: false, () => {
+    for day, name in ["a", "b", "c"] {
+      make_job(name, kib + 4, day)
+      fill(name)
+      set_day(name, day)
+    }
+
+    set_available(150)
+    scene()
+  })
+}
+
+// The names of the trees that a run removed, or would remove.
+fn removed_by(result: CommandResult) -> List<Text> {
+  result.stdout.lines()
+    .filter(line => line.starts_with("removed ") or line.starts_with("would remove "))
+    .filter_map(line => line.split('"').get(1).map(name => "{name}"))
+}
+
+fn last_line(result: CommandResult) -> Str { result.stdout.lines().last() else "" }
+
+const nothing_to_do = CommandResult { stdout: "nothing to do: the disk has enough room\n" }
+
+test "trees go until the disk has the level, and then there's nothing to do" with scenarios {
+  level = each("300K", "350K", "35%")
+  with_abc(
+    100,
+    _ => {},
+    () => {
+      for (flag, remove, total) in [
+        ("-n", "would remove", "would free 208.0 KiB (212992 bytes), and the disk would have"),
+        ("", "removed", "freed 208.0 KiB (212992 bytes), and the disk has"),
+      ] {
+        stdout = lines([
+          "{remove} \"a\": 104.0 KiB, last used 1970-01-01 00:00:00 UTC",
+          "{remove} \"b\": 104.0 KiB, last used 1970-01-02 00:00:00 UTC",
+          "{total} enough room",
+        ])
+
+        expect run_command("root --keep-free {level} {flag}") == CommandResult { stdout }
+      }
+
+      expect run_command("root --keep-free {level}") == nothing_to_do
+      expect io.list_names("root") == ["c"]
+    },
+  )
+}
+
+test "a file that's still held open costs another tree" with scenarios {
+  with_abc(
+    100,
+    _ => {},
+    () => {
+      _log = io.open("root/a/file")
+      expect removed_by(run_command("root --keep-free 300K -n")) == ["a", "b"]
+      result = run_command("root --keep-free 300K")
+      expect removed_by(result) == ["a", "b", "c"] and result.exit_code == 0
+    },
+  )
+}
+
+test "trees go for their inodes, but not those of files that are linked outside" with scenarios {
+  is_linked = each(false, true)
+  with_abc(
+    0,
+    name => for number in 1..10 { make_file("root/{name}/{number}", 0) },
+    () => {
+      io.make_folders("outside")
+      for name in io.list_names("root/a") {
+        if is_linked {
+          file_details.make_hard_link("root/a/{name}", "outside/{name}")
+        }
+      }
+
+      level = 10_000 - fixtures.count_inodes() + 15
+      for flag in ["-n", ""] {
+        result = run_command("root --keep-inodes {level} {flag}")
+        expect removed_by(result).join("") == if is_linked { "abc" } else { "ab" }
+        expect result.exit_code == 0 and result.stderr == ""
+      }
+    },
+  )
+}
+
+test "a range starts below its low end, and stops at its high end" with scenarios {
+  flag = each("-n", "")
+  with_abc(
+    40,
+    _ => {},
+    () => {
+      expect run_command("root --keep-free 15%..20% {flag}") == nothing_to_do
+
+      // Being short of either level starts the work toward both.
+      short = each("16%..20%", "15%..20% --keep-inodes {10_000 - fixtures.count_inodes() + 1}")
+      result = run_command("root --keep-free {short} {flag}")
+      expect removed_by(result) == ["a", "b"] and result.exit_code == 0
+    },
+  )
+}
+
+test "a run that makes enough room exits with 3 after trouble" with scenarios {
+  with_abc(
+    100,
+    name => if name == "a" { io.make_folders("root/a/.lock") },
+    () => {
+      result = run_command("root --keep-free 200K {each("-n", "")}")
+      expect removed_by(result) == ["b"] and result.exit_code == 3 and result.stderr == ""
+      expect last_line(result).ends_with("enough room")
+    },
+  )
+}
