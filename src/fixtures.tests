@@ -94,10 +94,16 @@ pub Digger is FileInfo {
 
 // Gives a disk of 1,000 KiB, with 50 more that are reserved for root, and of 10,000 inodes. The
 // fake disk's own figures have the space that's available, but don't count inodes.
-pub data SmallDisk {}
+// Each of `odd_answers` replaces one reading, by its number from 1.
+pub shared type SmallDisk {
+  pub odd_answers: Map<Int, FileInfo.disk_space> = Map(),
+  pub readings: Int = 0,
+}
 
 pub SmallDisk is FileInfo {
-  fn disk_space(self, path: Path) -> FileInfo.disk_space {
+  fn disk_space(edit self, path: Path) -> FileInfo.disk_space {
+    @readings += 1
+    if @odd_answers.get(@readings) is some(odd) { return odd }
     answer = FileInfo.disk_space(path)
     :ok(found) = answer else return answer
     used = count_inodes() catch _ { return :failed(:other) }

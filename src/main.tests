@@ -3,6 +3,7 @@ import file_details
 import io
 import sim
 import system
+import unix { DiskSpace, FileInfo }
 import server/scenarios { CommandResult, main_host, run_command }
 import ./fixtures { make_file, set_modified }
 
@@ -821,8 +822,8 @@ test "the estimate and the removal match a simple model" (
   })
 }
 
-fn main_on_small_disk() -> u8 {
-  with FileInfo = fixtures.SmallDisk {} { main() }
+fn main_on_small_disk(odd_answers: [(Int, FileInfo.disk_space)]) -> u8 {
+  with FileInfo = fixtures.SmallDisk { odd_answers: Map.of_pairs(odd_answers) } { main() }
 }
 
 fn set_available(kib: Int) {
@@ -831,8 +832,8 @@ fn set_available(kib: Int) {
 
 // Makes the trees a, b and c, stalest first, on a disk that then has 150 KiB available. Each has a
 // file of this size, and whatever `fill` adds. Folders take no space on this disk.
-fn with_abc(kib: Int, fill: fn(Str), scene: fn()) {
-  scenarios.run(main_on_small_disk, autostart: false, () => {
+fn with_abc(kib: Int, fill: fn(Str), scene: fn(), odd_answers: [(Int, FileInfo.disk_space)] = []) {
+  scenarios.run(() => main_on_small_disk(odd_answers), autostart: false, () => {
     for day, name in ["a", "b", "c"] {
       make_job(name, kib + 4, day)
       fill(name)
@@ -940,6 +941,103 @@ test "a run that makes enough room exits with 3 after trouble" with scenarios {
       result = run_command("root --keep-free 200K {each("-n", "")}")
       expect removed_by(result) == ["b"] and result.exit_code == 3 and result.stderr == ""
       expect last_line(result).ends_with("enough room")
+    },
+  )
+}
+
+const no_figures = DiskSpace { total: 0, free: 0, available: 0, files: 0, files_free: 0 }
+
+test "a level whose figure the disk doesn't give is refused" with scenarios {
+  answer = each<FileInfo.disk_space>(:ok(no_figures), :failed(:other))
+  option = each("--keep-free", "--keep-inodes")
+  with_abc(
+    1,
+    _ => {},
+    () => {
+      before = snapshot("root")
+      result = run_command("root {option} {each("0", "100%")} {each("-n", "")}")
+      expect result.exit_code == 2 and result.stdout == "" and result.stderr.contains(option)
+      expect snapshot("root") == before
+
+      // An amount to free needs no figures.
+      expect run_command("root --free 1").exit_code == 0
+    },
+    odd_answers: [(1, answer)],
+  )
+}
+
+test "once the disk can't be read, no more trees go" with scenarios {
+  answer = each<FileInfo.disk_space>(:ok(no_figures), :failed(:other))
+
+  // After the first reading there are two for each tree, and one at the end.
+  reading = each(2..=8)
+  gone = (reading - 2) / 2
+  with_abc(
+    4,
+    _ => {},
+    () => {
+      expect run_command("root --keep-free 162K -n").exit_code == 0
+
+      result = run_command("root --keep-free 162K")
+      total = ["0 B (0", "8.0 KiB (8192", "16.0 KiB (16384", "24.0 KiB (24576"][gone]
+      expect last_line(result) == "freed {total} bytes), but the disk can't be read"
+      expect result.exit_code == 1 and result.stderr.contains("can't read the disk")
+      expect io.list_names("root").join("") == "abc"[gone..]
+    },
+    odd_answers: [(reading, answer)],
+  )
+}
+
+const max_operations_with_level = 420
+
+// Runs the cleaner with a level that two trees would meet, and calls `interrupt` before each of its
+// file operations in turn. `check` gets the trees that were still there then, and the result.
+fn interrupt_run_with_level(interrupt: concurrent fn(), check: fn([Text], CommandResult)) {
+  with_abc(
+    10,
+    _ => {},
+    () => {
+      operation = each(1..=max_operations_with_level)
+      (result, trees) = sim.pause_at_file_operation(
+        operation,
+        1m,
+        () => run_command("root --keep-free 170K"),
+        _ => {
+          interrupt()
+          io.list_names("root")
+        },
+      )
+
+      if operation == max_operations_with_level { expect trees is none }
+      if trees is some(names) { check(names, result) }
+    },
+  )
+}
+
+test "room that others make, at any moment, spares each tree that's measured afterward"
+    with scenarios {
+  interrupt_run_with_level(
+    () => {
+      // A tree's line has its date, which then shows whether it was measured after this.
+      for name in io.list_names("root") {
+        if name is "a" | "b" | "c" { set_day(name, 9) }
+      }
+
+      set_available(500)
+    },
+    (_, result) => {
+      expect not result.stdout.contains("1970-01-10")
+      expect result.exit_code == 0 and last_line(result).ends_with("enough room")
+    },
+  )
+}
+
+test "space that others take, at any moment, costs more trees" with scenarios {
+  (kib, exit_code) = each((10, 0), (11, 1))
+  interrupt_run_with_level(
+    () => make_file("download", kib * 1024),
+    (trees, result) => if trees != ["c"] {
+      expect removed_by(result) == ["a", "b", "c"] and result.exit_code == exit_code
     },
   )
 }
