@@ -26,9 +26,24 @@ pub fn preview(root: Folder, goal: Goal, wanted: Amount, policy: Policy) -> Summ
     amount == wanted and any survey.run(_, _) returned found { found.trees == trees }
   }
 
+  // The goal is met just if the estimates add up to what's wanted.
+  claim if succeeds {
+    any plan.estimate(_, _) returned gains {
+      result.bytes == gains.sum(gain => gain.bytes)
+        and (result.standing is :met)
+          == (result.bytes >= wanted.bytes and gains.sum(gain => gain.inodes) >= wanted.inodes)
+    }
+  }
+
   var summary = Summary {}, lacking = wanted
   trees = find_trees(root, policy, edit summary)
-  for at, gain in plan.estimate(trees, wanted) {
+  gains = plan.estimate(trees, wanted)
+  for at, gain in gains {
+    invariant summary.bytes == gains[..at].sum(each_gain => each_gain.bytes)
+    invariant lacking.bytes == max(wanted.bytes - summary.bytes, 0)
+    invariant lacking.inodes
+      == max(wanted.inodes - gains[..at].sum(each_gain => each_gain.inodes), 0)
+
     say(report.would_remove(trees[at], gain.bytes))
     summary.bytes += gain.bytes
     lacking = lacking.less(gain)
@@ -50,7 +65,10 @@ pub fn clean(root: Folder, goal: Goal, policy: Policy) -> Summary {
     }
   }
 
-  claim if succeeds { result.bytes == bytes_freed() }
+  claim if succeeds {
+    result.bytes == bytes_freed() and goal.fits(result.standing, result.bytes)
+  }
+
   claim if succeeds and result.standing is :short(_) {
     any survey.run(_, _) returned found { check_and_remove.calls.size == found.trees.size }
   }
@@ -77,7 +95,11 @@ fn Summary.remove_in_order(
   }
 
   claim @bytes == old @bytes + bytes_freed()
-  claim if succeeds { check_and_remove.calls.size == trees.size }
+  claim if succeeds {
+    check_and_remove.calls.size == trees.size and goal.fits(result, @bytes)
+  }
+
+  claim if fails Standing(ending) { ending is not :short(_) and goal.fits(ending, @bytes) }
 
   for at, tree in trees {
     invariant check_and_remove.calls.size == at and @bytes == old @bytes + bytes_freed()

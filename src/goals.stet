@@ -1,8 +1,9 @@
 // What a run works toward, and whether it's there yet.
 import system { FsError }
+import unix { FileInfo }
 import ./folders { Folder }
 import ./gauge
-import ./levels { Levels, NoFigure }
+import ./levels { End, Levels, NoFigure }
 import ./plan { Amount }
 
 // An amount to free goes by the run's own count, and levels to keep go by the disk.
@@ -47,4 +48,25 @@ pub fn Goal.standing(self, root: Folder, freed: Size) -> Standing {
 pub fn Goal.stop_unless_short(self, root: Folder, freed: Size) {
   now = @standing(root, freed)
   if now is not :short(_) { fail now }
+}
+
+// Whether this is where a run stands with an amount to free, once it has counted `freed` bytes.
+pub spec fn Goal.fits(self, standing: Standing, freed: Int) -> Bool {
+  if self is :free(bytes) {
+    if freed >= bytes { standing is :met } else { standing is :short(_) }
+  }
+}
+
+// Whether the system's latest reading of the disk showed this end of every level.
+pub spec fn was_seen_met(kept: Levels, end: End) -> Bool {
+  last FileInfo.disk_space returned :ok(disk)
+    and kept.are_given_by(disk)
+    and kept.are_met(end, disk)
+}
+
+// Whether it showed that some level's end is lacking.
+pub spec fn was_seen_short(kept: Levels, end: End) -> Bool {
+  last FileInfo.disk_space returned :ok(disk)
+    and kept.are_given_by(disk)
+    and not kept.are_met(end, disk)
 }

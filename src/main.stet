@@ -14,6 +14,7 @@ import ./levels { Levels }
 import ./locks
 import ./removal
 import ./survey { Policy }
+import ./report
 
 // Frees space by deleting the stalest of the folders in ROOT, each of which is one job's tree.
 data Options {
@@ -175,6 +176,10 @@ fn run(options: Options, goal: Goal) -> Summary {
       and Custody.create never called
   }
 
+  claim if succeeds and goal is :free(bytes) {
+    (result.standing is :met) == (result.bytes >= bytes)
+  }
+
   claim if fails { removal.remove never called }
   claim before removal.remove(_, tree, _, _) { survey.has_served_min_age(tree, options.min_age) }
 
@@ -183,6 +188,40 @@ fn run(options: Options, goal: Goal) -> Summary {
     last survey.inspect returned tree
       and after removal.remove(_, _, _, _) returned _ { survey.inspect called }
   }
+
+  // With levels, a removal needs a reading that's short, from after that measurement.
+  claim before removal.remove(_, _, _, _) {
+    if goal is :keep(kept, _) {
+      goals.was_seen_short(kept, :high)
+        and after survey.inspect returned _ { FileInfo.disk_space called }
+    }
+  }
+
+  // A real run only reports enough room by a reading from after its last removal.
+  claim before report.total(_, _, _, standing) {
+    if goal is :keep(kept, _) and standing is :met and not options.dry_run {
+      goals.was_seen_met(kept, :high)
+        and after removal.remove(_, _, _, _) returned _ { FileInfo.disk_space called }
+    }
+  }
+
+  // The same goes for the exit code.
+  claim if succeeds and goal is :keep(kept, _) and result.standing is :met and not options.dry_run {
+    (goals.was_seen_met(kept, :high) or cleaner.do_nothing called)
+      and after removal.remove(_, _, _, _) returned _ { FileInfo.disk_space called }
+  }
+
+  // The low ends decide whether any tree is looked at.
+  claim before cleaner.do_nothing() {
+    goal is :keep(kept, _) and goals.was_seen_met(kept, :low) and survey.run never called
+  }
+
+  claim before survey.run(_, _) {
+    if goal is :keep(kept, _) { goals.was_seen_short(kept, :low) }
+  }
+
+  claim if options.dry_run { FileInfo.disk_space.calls.size <= 1 }
+  claim if goal is :free(_) { FileInfo.disk_space never called }
 
   // The survey and the removal both go by the lock file that the operator named.
   claim before locks.try_lock(_, name) { name == system.raw_name_bytes(options.lock_name) }
