@@ -1,7 +1,13 @@
 # Notes
 
 ## Open questions about the spec
-None.
+The ticket gives the history mode 644 "whatever its mode was". In two cases that clashes with rule 1,
+which wins, so the run says that it can't write the history. Is that what you want?
+- NAME is a symbolic link, has a second hard link, or is a mounted file. Any job that can write the
+  root could plant a link to a file outside it. Nothing is added even if that file has mode 644
+  already, so rotate with `mv` or `cp`, and not with `ln`.
+- The cleaner isn't root, and may neither read nor write the file, as with mode 000. Its mode could
+  then only be changed by name, which would reach a hard link that had just been swapped in.
 
 ## What must always hold
 1. Nothing outside the root is deleted or has its permissions changed, whatever is swapped or moved
@@ -21,6 +27,9 @@ None.
    last measurement.
 10. A real run only says that there's enough room if the disk itself showed that, after the run's
     last removal.
+11. With `--history`, every tree that a run reports as removed or unfinished has its line in the
+    history, unless the run says that it couldn't write it.
+12. A history that can't be written never stops the cleaning.
 
 ## Other rules
 - Files and symbolic links directly in the root are left alone, and so is `lost+found`.
@@ -90,3 +99,13 @@ None.
 - If a removed tree's name is back in the root, it's reported as unfinished and left alone, since it
   may be a new job's.
 - Measuring needs a limit of at least 10 open files, and is slow on very deep trees below about 16.
+- A line goes into the history just before it's printed, so a run that's killed may have recorded a
+  tree that it didn't report. Lines aren't synced, so a power cut can lose the latest.
+- The history is opened anew for each line, so it can be rotated during a run.
+- If the history ends in the middle of a line, as after a full disk, that part stays, and the next
+  line starts on a line of its own.
+- A line is still added if only the mode can't be set. A line that couldn't be added isn't tried
+  again.
+- A folder that has the history's name is a tree like any other. Once it has gone, the file is made.
+- In a sticky root that everyone can write, a history that's another user's can't be written.
+- A lease on the history holds the run up, as one on a lock file does.
