@@ -100,6 +100,11 @@ fn size(bytes: Int) -> Text { printf.format_size(bytes, :binary) }
 
 fn last_use(tree: Tree) -> Text {
   if tree.is_leftover { return "left by an earlier run" }
-  moment = system.FileTime.from_seconds(tree.last_used.seconds).moment()
-  "last used {time.date(moment)} {time.time_of_day(moment)} UTC"
+  "last used {date_and_time(tree.last_used.seconds)} UTC"
+}
+
+// In UTC, for a count of seconds since 1970.
+pub fn date_and_time(seconds: Int) -> Text {
+  moment = system.FileTime.from_seconds(seconds).moment()
+  "{time.date(moment)} {time.time_of_day(moment)}"
 }

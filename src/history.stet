@@ -1,0 +1,119 @@
+// Keeps a record of removals in a file in the root.
+//
+// Jobs can write the root too, so the name may be a link to any file on the machine. Each change is
+// made through an open file that has been checked to have no name but this one.
+import system { Disk, FsError, OpenFile }
+import unix { FileControl, FileInfo, Metadata, Process }
+import ./folders { Folder }
+import ./report
+
+const readable_by_all = 0o644
+
+// `has_failed` means that the run has said that it can't write the history.
+pub type History { name: List<u8>, pub readonly has_failed: Bool = false }
+
+// Why the file may be one from outside the root.
+table Foreign   | cause: LogLine {
+  symbolic_link | "it's a symbolic link"
+  hard_link     | "it has another hard link"
+  mount         | "it's a mounted file"
+}
+
+pub fn History.new(name: [u8]) -> History { History { name } }
+
+// Adds a line of the report, after the time. Only the first failure is reported.
+pub fn History.add(edit self, root: Folder, line: Str) {
+  append(root, @name, "{report.date_and_time(Clock.now().seconds())} {line}\n") catch e {
+    if not @has_failed {
+      match e {
+        FsError(cause) => complain("{cause}")
+        Foreign(kind) => complain(kind.cause)
+      }
+    }
+
+    @has_failed = true
+  }
+}
+
+fn complain(cause: LogLine) {
+  Log.line("scratch-cleaner: can't write the history: {cause}")
+}
+
+fn append(root: Folder, name: [u8], text: Str) {
+  file = open(root, name) catch :denied {
+    make_writable(root, name)
+    open(root, name)
+  }
+
+  details = check(root, name, file)
+
+  // The line is worth having even if not everyone can read it.
+  mode_failure = set_mode(file, details)
+  start = if ends_mid_line(root, name, details) { "\n" } else { "" }
+  if FileControl.append(file, concat([start, text])) is :failed(reason) { fail reason }
+
+  // A network disk may only now say that it's full.
+  if Disk.close(file) is :failed(reason) { fail reason }
+  if mode_failure is some(reason) { fail reason }
+}
+
+// Makes the file if it's missing. It follows no symbolic link, and opens nothing but a regular
+// file.
+fn open(root: Folder, name: [u8]) -> OpenFile {
+  match FileControl.open_append(root.handle.entry(name), readable_by_all) {
+    :ok(file) => file
+    :failed(reason) => fail reason
+  }
+}
+
+// Sets the mode of a read-only history of the user's own. It has to be opened for that, since a
+// change by name would reach a hard link that had just taken the name.
+fn make_writable(root: Folder, name: [u8]) {
+  found = root.examine(name) else fail FsError.denied
+  if found.kind is :link { fail Foreign.symbolic_link }
+  if found.user != Process.user() { fail FsError.denied }
+  file = match Disk.open(root.handle.entry(name), :manage, :private) {
+    :ok(opened) => opened
+    :failed(reason) => fail reason
+  }
+
+  if set_mode(file, check(root, name, file)) is some(reason) { fail reason }
+}
+
+// Describes the file, and fails unless its only name is this one in the root.
+fn check(root: Folder, name: [u8], file: OpenFile) -> Metadata {
+  details = folders.details_of(file)
+  if details.kind is not :file { fail FsError.not_file }
+  if details.links > 1 { fail Foreign.hard_link }
+  if is_mounted(root, file, details) { fail Foreign.mount }
+  if not root.has(name, folders.key_of(details)) { fail FsError.changed }
+  details
+}
+
+// On overlayfs a file can have another device than its folder, so that's only a last resort.
+fn is_mounted(root: Folder, file: OpenFile, details: Metadata) -> Bool {
+  match FileInfo.id_of(file) {
+    :ok(identity) => root.mount != identity.mount
+    :unsupported => details.device != root.details.device
+    :failed(reason) => fail reason
+  }
+}
+
+// Returns the cause if the file is left with another mode.
+fn set_mode(file: OpenFile, details: Metadata) -> FsError? {
+  if details.mode == readable_by_all { return none }
+  if FileControl.chmod_in(file, "", readable_by_all) is :failed(reason) { return reason }
+
+  // Some disks accept any mode, and keep their own.
+  changed = folders.details_of(file) catch reason { return reason }
+  if changed.mode == readable_by_all { none } else { FsError.unsupported }
+}
+
+// A full disk may have cut the last line short. A file that can't be read is taken to be whole,
+// since that's no reason to lose the new line.
+fn ends_mid_line(root: Folder, name: [u8], details: Metadata) -> Bool {
+  if details.size <= 0 { return false }
+  :ok(file) = Disk.open(root.handle.entry(name), :read, :private) else return false
+  last = file.read_exact(details.size - 1, 1) catch _ { return false }
+  last is some([byte]) and byte != '\n'
+}
