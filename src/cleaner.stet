@@ -3,12 +3,13 @@ import system { Disk, Stdout }
 import ./closed_tops
 import ./folders { Folder }
 import ./goals { Goal, Standing }
+import ./history { History }
 import ./plan { Amount, Tree }
 import ./removal { Removal }
 import ./report
 import ./survey { Policy, Skip }
 
-// `has_trouble` means that some tree needs the operator's attention.
+// `has_trouble` means that some tree, or the history, needs the operator's attention.
 pub data Summary { bytes: Size = 0, has_trouble: Bool = false, standing: Standing = :met }
 
 pub fn do_nothing() -> Summary {
@@ -54,7 +55,7 @@ pub fn preview(root: Folder, goal: Goal, wanted: Amount, policy: Policy) -> Summ
   summary
 }
 
-pub fn clean(root: Folder, goal: Goal, policy: Policy) -> Summary {
+pub fn clean(root: Folder, goal: Goal, policy: Policy, take log: History? = none) -> Summary {
   // It opens nothing by a path.
   claim before Disk.open(at, _, _) { at is :below(_, _) }
 
@@ -75,7 +76,11 @@ pub fn clean(root: Folder, goal: Goal, policy: Policy) -> Summary {
 
   var summary = Summary {}
   trees = find_trees(root, policy, edit summary)
-  summary.standing = summary.remove_in_order(root, trees, goal, policy) catch ending { ending }
+  summary.standing = summary.remove_in_order(root, trees, goal, policy, edit log) catch ending {
+    ending
+  }
+
+  if log?.has_failed == true { summary.has_trouble = true }
   summary.conclude(:real, goal)
   summary
 }
@@ -88,6 +93,7 @@ fn Summary.remove_in_order(
   trees: [Tree],
   goal: Goal,
   policy: Policy,
+  edit log: History?,
 ) -> Standing {
   claim before check_and_remove(_, tree, _, _, _) {
     trees.get(check_and_remove.calls.size) == tree
@@ -105,7 +111,7 @@ fn Summary.remove_in_order(
     invariant check_and_remove.calls.size == at and @bytes == old @bytes + bytes_freed()
 
     goal.stop_unless_short(root, @bytes)
-    @record(tree, check_and_remove(root, tree, goal, @bytes, policy))
+    @record(root, tree, check_and_remove(root, tree, goal, @bytes, policy), edit log)
   }
 
   goal.standing(root, @bytes)
@@ -155,20 +161,26 @@ fn check_and_remove(
   }
 }
 
-fn Summary.record(edit self, tree: Tree, done: Removal) {
+fn Summary.record(edit self, root: Folder, tree: Tree, done: Removal, edit log: History?) {
   claim before report.removed(_, _) { done.outcome is :removed }
   claim if done.outcome is :unfinished(_, _) { report.unfinished called and @has_trouble }
   claim if done.outcome is :skipped(why) and why.is_trouble() { @has_trouble }
 
   @bytes += done.bytes
   match done.outcome {
-    :removed => say(report.removed(tree, done.bytes))
+    :removed => log_and_say(root, report.removed(tree, done.bytes), edit log)
     :skipped(why) => @skip(tree.name, why)
     :unfinished(obstacle, left_as) => {
-      say(report.unfinished(tree, done.bytes, obstacle, left_as))
+      log_and_say(root, report.unfinished(tree, done.bytes, obstacle, left_as), edit log)
       @has_trouble = true
     }
   }
+}
+
+// The history goes first, since printing ends the run if the report's pipe has been closed.
+fn log_and_say(root: Folder, line: Str, edit log: History?) {
+  if edit log is some(kept) { kept.add(root, line) }
+  say(line)
 }
 
 fn find_trees(root: Folder, policy: Policy, edit summary: Summary) -> List<Tree> {

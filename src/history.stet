@@ -114,6 +114,6 @@ fn set_mode(file: OpenFile, details: Metadata) -> FsError? {
 fn ends_mid_line(root: Folder, name: [u8], details: Metadata) -> Bool {
   if details.size <= 0 { return false }
   :ok(file) = Disk.open(root.handle.entry(name), :read, :private) else return false
-  last = file.read_exact(details.size - 1, 1) catch _ { return false }
-  last is some([byte]) and byte != '\n'
+  var last: [u8; 1] = [0]
+  Disk.read_at(file, details.size - 1, edit last) is :ok(1) and last[0] != '\n'
 }

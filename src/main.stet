@@ -10,6 +10,7 @@ import ./closed_tops
 import ./custody { Custody }
 import ./folders { Folder }
 import ./goals { Goal }
+import ./history { History }
 import ./levels { Levels }
 import ./locks
 import ./removal
@@ -24,7 +25,8 @@ data Options {
   keep_inodes: Text?,             // how many inodes to keep free, such as 100000 or 10%..20%
   dry_run: Bool,                  // say what would be removed, and change nothing
   min_age: Duration = 0s,         // keep trees that were used more recently than this
-  lock_name: LockName = ".lock",  // the name of the lock file in each tree
+  lock_name: FileName = ".lock",  // the name of the lock file in each tree
+  history: FileName?,             // add a line for each removal to this file in ROOT
 }
 
 Options is cli.Cli {
@@ -34,9 +36,10 @@ Options is cli.Cli {
   keep_inodes as "--keep-inodes LEVEL"
   dry_run as "-n --dry-run"
   lock_name as "--lock-name NAME"
+  history as "--history NAME"
 }
 
-type LockName = Text
+type FileName = Text
   where it is not "" | "." | ".." and not it.has('/') and not it.has(0), "has to be one file name"
 
 type Refusal = whole_machine | other_cleaner
@@ -52,6 +55,7 @@ claim never uses files except [
   FileInfo.real_path_of,
   FileInfo.disk_space,
   Disk.is_locked,
+  Disk.read_at,
   FileControl.check_write_access_in,
   io.Folder.open_to_edit,
   Disk.open,
@@ -62,6 +66,9 @@ claim never uses files except [
   FileControl.rename_new_in,
   FileControl.chmod_in,
   FileControl.set_times_in,
+  FileControl.open_append,
+  FileControl.append,
+  Disk.close,
 ]
 
 // Each change is made in one of these functions, and is its only one. Their own claims say what
@@ -236,7 +243,8 @@ fn run(options: Options, goal: Goal) -> Summary {
 
   wanted = goal.wanted_at_start(root) else return cleaner.do_nothing()
   if options.dry_run { return cleaner.preview(root, goal, wanted, policy) }
-  cleaner.clean(root, goal, policy)
+  log = options.history.map(name => History.new(system.raw_name_bytes(name)))
+  cleaner.clean(root, goal, policy, log)
 }
 
 // The root stays locked for as long as it's open, since two runs would get in each other's way.

@@ -296,6 +296,10 @@ test "a run that can't start exits with 2" with scenarios {
       ("root --free lots", "--free has to be a size"),
       ("root --free=-1", "--free has to be a size"),
       ("root --free 1 --lock-name ../x", "has to be one file name"),
+      ("root --free 1 --history new/cleaned.log", "--history"),
+      ("root --free 1 --history ..", "--history"),
+      ("root --free 1 --history .", "--history"),
+      ("root --free 1 --history ''", "--history"),
       ("root --keep-free 1P --free 8K", "--free can't be used with --keep-free"),
       ("root --keep-inodes 1 --free 8K", "--free can't be used with --keep-free or --keep-inodes"),
       ("root --keep-free 101%", "--keep-free has to be a level"),
@@ -1097,4 +1101,142 @@ test "runs with levels match a simple model" (
         == not model_gains(files, chosen, is_dry, 0, inodes[1])
     }
   })
+}
+
+const other_leftover = ".cleaning-fedcba9876543210"
+const skipped_new = `skipped "new": it was used too recently`
+const history_complaint = "scratch-cleaner: can't write the history: "
+
+fn with_small_trees(names: [Str], scene: fn()) {
+  scenarios.run(main, autostart: false, () => {
+    for name in names { make_small_tree(name) }
+    scene()
+  })
+}
+
+fn removed_leftover(name: Str) -> Text { "removed \"{name}\": 8.0 KiB, left by an earlier run" }
+
+// What the history gets for these lines, in the first second of a test.
+fn dated(each_line: [Str]) -> Text {
+  each_line.map(line => "2027-03-01 09:00:00 {line}\n").join("")
+}
+
+test "only a real run's removals are added to the history" with scenarios {
+  with_small_trees([leftover, other_leftover, "new"], () => {
+    older = "an older line\n"
+    io.save_private("root/cleaned.log", older)
+    before = snapshot("root")
+    expect run_command("root --free 8K --min-age 1h --history new/cleaned.log").exit_code == 2
+
+    options = "--min-age 1h --history cleaned.log"
+    expect run_command("root --free 8K {options} -n") == CommandResult {
+      stdout: lines([
+        skipped_new,
+        "would remove \"{leftover}\": 8.0 KiB, left by an earlier run",
+        "would free 8.0 KiB (8192 bytes) of the 8.0 KiB asked for",
+      ]),
+    }
+
+    expect run_command("root --free 0 {options}").exit_code == 0
+    expect io.read_text("root/cleaned.log") == older and snapshot("root") == before
+
+    (first, second) = (removed_leftover(leftover), removed_leftover(other_leftover))
+    expect run_command("root --free 8K {options}") == CommandResult {
+      stdout: lines([skipped_new, first, "freed 8.0 KiB (8192 bytes) of the 8.0 KiB asked for"]),
+    }
+
+    expect io.read_text("root/cleaned.log") == older + dated([first])
+    expect fixtures.mode_of("root/cleaned.log") == 0o644
+
+    total = "freed 8.0 KiB (8192 bytes), but the disk is still short of space"
+    expect run_command("root --keep-free 1P {options}") == CommandResult {
+      exit_code: 1,
+      stdout: lines([skipped_new, second, total]),
+      stderr: "scratch-cleaner: 1.0 PiB short of space\n",
+    }
+
+    expect io.read_text("root/cleaned.log") == older + dated([first, second])
+  })
+}
+
+test "the history is only made when a line is due" with scenarios {
+  with_small_trees([leftover, "new"], () => {
+    options = "--min-age 1h --history cleaned.log"
+    for goal in ["--free 8K -n", "--free 0", "--keep-free 1K"] {
+      expect run_command("root {goal} {options}").exit_code == 0
+      expect io.list_names("root") == [leftover, "new"]
+    }
+
+    line = removed_leftover(leftover)
+    expect run_command("root --free 8K {options}") == CommandResult {
+      stdout: lines([skipped_new, line, "freed 8.0 KiB (8192 bytes) of the 8.0 KiB asked for"]),
+    }
+
+    expect io.read_text("root/cleaned.log") == dated([line])
+    expect fixtures.mode_of("root/cleaned.log") == 0o644
+  })
+}
+
+test "a history that can't be written is trouble, and is reported once" with scenarios {
+  with_small_trees([leftover, other_leftover, "new"], () => {
+    stderr = "{history_complaint}it's a folder\n"
+    expect run_command("root --free 16K --min-age 1h --history new") == CommandResult {
+      exit_code: 3,
+      stdout: lines([
+        skipped_new,
+        removed_leftover(leftover),
+        removed_leftover(other_leftover),
+        "freed 16.0 KiB (16384 bytes) of the 16.0 KiB asked for",
+      ]),
+      stderr,
+    }
+
+    expect run_command("root --keep-free 1K --history new") == nothing_to_do
+
+    make_small_tree(leftover)
+    expect run_command("root --free 12K --min-age 1h --history new") == CommandResult {
+      exit_code: 1,
+      stdout: lines([
+        skipped_new,
+        removed_leftover(leftover),
+        "freed 8.0 KiB (8192 bytes) of the 12.0 KiB asked for, which is 4.0 KiB short",
+      ]),
+      stderr,
+    }
+  })
+}
+
+test "later lines are still tried, as when the folder in the history's way has gone"
+    with scenarios {
+  with_three_jobs(() => {
+    result = run_command("root --free 112K --history mid")
+    expect result.exit_code == 3 and result.stderr == "{history_complaint}it's a folder\n"
+    expect io.read_text("root/mid") == dated(result.stdout.lines()[1..3])
+  })
+}
+
+test "an unfinished tree has its line in the history" with scenarios {
+  with_three_jobs(() => {
+    io.make_folders("root/old/shut/mount")
+    make_file("root/old/shut/mount/file", 1)
+    main_host().edit_disk(disk => disk.mount("root/old/shut/mount"))
+    set_day("old", 1)
+    file_details.chmod("root/old/shut", 0)
+
+    result = run_command("root --free 17K --history log")
+    expect result.stdout.starts_with(`unfinished "old"`) and result.stderr == ""
+    expect io.read_text("root/log") == dated(result.stdout.lines()[..2])
+  })
+}
+
+test "the history's own space counts for a level, but not in the total" with scenarios {
+  with_abc(
+    100,
+    _ => {},
+    () => {
+      result = run_command("root --keep-free 250K --history log")
+      expect last_line(result) == "freed 208.0 KiB (212992 bytes), and the disk has enough room"
+      expect removed_by(result) == ["a", "b"] and result.exit_code == 0
+    },
+  )
 }
