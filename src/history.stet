@@ -86,8 +86,30 @@ fn check(root: Folder, name: [u8], file: OpenFile) -> Metadata {
   if details.kind is not :file { fail FsError.not_file }
   if details.links > 1 { fail Foreign.hard_link }
   if is_mounted(root, file, details) { fail Foreign.mount }
-  if not root.has(name, folders.key_of(details)) { fail FsError.changed }
+  if not has_kept_name(root, name, file) or not root.has(name, folders.key_of(details)) {
+    fail FsError.changed
+  }
+
   details
+}
+
+// A job can remove its link while the links are counted, and then put it back. So this asks for the
+// open file's own path, which is lost for good with the link that it was opened by. That takes
+// /proc.
+fn has_kept_name(root: Folder, name: [u8], file: OpenFile) -> Bool {
+  // Linux lowers the count before it drops the name. Reading the folder waits until it has.
+  if FileInfo.read_names(root.handle, false) is :failed(reason) { fail reason }
+
+  folder = path_of(root.handle) catch :unsupported { return true }
+  path = path_of(file) catch :missing { return false }
+  path == concat([folder, "/", name])
+}
+
+fn path_of(file: OpenFile) -> List<u8> {
+  match FileInfo.real_path_of(file) {
+    :ok(path) => system.raw_name_bytes(path)
+    :failed(reason) => fail reason
+  }
 }
 
 // On overlayfs a file can have another device than its folder, so that's only a last resort.

@@ -1240,3 +1240,110 @@ test "the history's own space counts for a level, but not in the total" with sce
     },
   )
 }
+
+const max_operations_with_history = 270
+
+// Runs the cleaner with the history "log" on two trees, beside a private file that's outside the
+// root, and calls `interrupt` before each of its file operations in turn.
+fn interrupt_run_with_history(
+  prepare: fn(),
+  interrupt: concurrent fn(Int),
+  check: fn(CommandResult),
+) {
+  with_small_trees(["a", "b"], () => {
+    io.save_private("secret", "x\n")
+    prepare()
+    operation = each(1..=max_operations_with_history)
+    (result, was_interrupted) = sim.pause_at_file_operation(
+      operation,
+      1m,
+      () => run_command("root --free 16K --history log"),
+      process => {
+        interrupt(process)
+        true
+      },
+    )
+
+    if operation == max_operations_with_history { expect was_interrupted is none }
+    if was_interrupted is not none { check(result) }
+  })
+}
+
+fn is_secret_untouched() -> Bool {
+  fixtures.mode_of("secret") == 0o600 and io.read_text("secret") == "x\n"
+}
+
+fn read_if_there(path: Path) -> Text {
+  io.read_text(path) catch io.Error { reason: :missing, .. } { "" }
+}
+
+test "a link that takes the history's place, at any moment, changes nothing outside"
+    with scenarios {
+  (mode, is_symbolic) = (each(0o600, 0o400), each(true, false))
+  interrupt_run_with_history(
+    () => {
+      io.save("root/log", "")
+      file_details.chmod("root/log", mode)
+    },
+    _ => {
+      io.remove("root/log")
+      if is_symbolic {
+        file_details.make_symlink("../secret", "root/log")
+      } else {
+        file_details.make_hard_link("secret", "root/log")
+      }
+    },
+    result => {
+      expect is_secret_untouched() and removed_by(result) == ["a", "b"]
+    },
+  )
+}
+
+test "a hard link that's taken away again, at any moment, changes nothing outside" with scenarios {
+  interrupt_run_with_history(
+    () => file_details.make_hard_link("secret", "root/log"),
+    _ => io.remove("root/log"),
+    result => {
+      expect is_secret_untouched() and removed_by(result) == ["a", "b"]
+    },
+  )
+}
+
+test "a history that's rotated, at any moment, has every line unless the run says otherwise"
+    with scenarios {
+  interrupt_run_with_history(
+    () => io.save("root/log", ""),
+    _ => io.rename("root/log", "root/log.1"),
+    result => {
+      kept = read_if_there("root/log.1") + read_if_there("root/log")
+      expect removed_by(result) == ["a", "b"]
+      if kept == dated(result.stdout.lines()[..2]) {
+        expect result.exit_code == 0 and result.stderr == ""
+      } else {
+        expect result.exit_code == 3 and result.stderr.starts_with(history_complaint)
+      }
+    },
+  )
+}
+
+test "a run that's killed, at any moment, has recorded each tree before starting on the next"
+    with scenarios {
+  interrupt_run_with_history(
+    () => {},
+    process => sim.kill(process),
+    result => {
+      kept = read_if_there("root/log")
+      expect kept.starts_with(dated(result.stdout.lines().first_items(2)))
+      if not io.exists("root/b") { expect kept.contains(`removed "a"`) }
+    },
+  )
+}
+
+test "a disk that's full of other things doesn't stop the cleaning" with scenarios {
+  with_small_trees(["a", "b"], () => {
+    main_host().edit_disk(disk => { disk.fullness = :full })
+    result = run_command("root --free 16K --history log")
+    expect removed_by(result) == ["a", "b"] and result.exit_code == 3
+    expect result.stderr == "{history_complaint}the disk is full\n"
+  })
+}

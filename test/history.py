@@ -1,0 +1,103 @@
+#!/usr/bin/env python3
+"""The history on a real disk: its lines, its mode, and what jobs may put in its place."""
+import calendar
+import contextlib
+import multiprocessing
+import os
+import shutil
+import signal
+import subprocess
+import sys
+import time
+
+sys.dont_write_bytecode = True
+from helpers import AS_OWNER, write
+
+COMPLAINT = b"scratch-cleaner: can't write the history: "
+
+
+def make_trees(names):
+    shutil.rmtree("root", ignore_errors=True)
+    for name in names:
+        os.makedirs(b"root/" + name)
+        write(b"root/" + name + b"/file")
+
+
+def run(name="log", size="1P", setup="true", stdout=subprocess.PIPE):
+    command = [*AS_OWNER, os.environ["PROGRAM"], "root", "--free", size, "--history", name]
+    shell = ["sh", "-c", f'{setup} && exec "$@"', "sh"]
+    return subprocess.run([*shell, *command], stdout=stdout, stderr=subprocess.PIPE, timeout=240)
+
+
+def state(path):
+    with open(path, "rb") as file:
+        return os.stat(path).st_mode & 0o7777, file.read()
+
+
+def assert_only_history_failed(done):
+    assert done.returncode == 3 and done.stdout.startswith(b"removed "), done
+    assert done.stderr.startswith(COMPLAINT) and done.stderr.count(b"\n") == 1, done
+
+
+# Lines are as printed, and in UTC, whatever the names, the umask and the time zone.
+for name in [b"log", b"\xff\n", b"log (deleted)"]:
+    make_trees([b"two\nlines", b"\xff\xfe", b"\x1b[2J", b'"\\', "é".encode(), b"x" * 255])
+    began = int(time.time())
+    done = run(name, setup="umask 077 && export TZ=XXX-9")
+    mode, kept = state(b"root/" + name)
+    assert done.stderr == b"" and mode == 0o644, (done, mode)
+    assert [line[20:] for line in kept.splitlines()] == done.stdout.splitlines()[:6], kept
+    for line in kept.splitlines():
+        when = calendar.timegm(time.strptime(line[:20].decode(), "%Y-%m-%d %H:%M:%S "))
+        assert began <= when <= time.time(), line
+
+for mode in [0o400, 0o200, 0o444, 0o666, 0o4755]:
+    make_trees([b"job"])
+    write("root/log", 0)
+    os.chmod("root/log", mode)
+    assert run(size="1").returncode == 0
+    assert state("root/log")[0] == 0o644 and b'removed "job"' in state("root/log")[1]
+
+# A closed pipe ends the run, but the tree that has just gone is on record.
+make_trees([b"job"])
+reader, writer = os.pipe()
+os.close(reader)
+assert run(stdout=writer).returncode == -signal.SIGPIPE
+assert b'removed "job"' in state("root/log")[1]
+
+# Neither a pipe that nobody reads nor a limit on file size holds the cleaning up.
+make_trees([b"job"])
+os.mkfifo("root/log")
+assert_only_history_failed(run(size="1"))
+make_trees([b"job"])
+assert_only_history_failed(run(size="1", setup="ulimit -f 0"))
+
+write("secret")
+os.chmod("secret", 0o600)
+before = state("secret")
+for plant in [os.symlink, os.link]:
+    make_trees([b"job"])
+    plant(os.path.abspath("secret"), "root/log")
+    assert_only_history_failed(run(size="1"))
+    assert state("secret") == before
+
+
+def flicker():
+    """Keeps linking the outside file and unlinking it, so that it often has only one link."""
+    deadline = time.monotonic() + 60
+    while time.monotonic() < deadline:
+        with contextlib.suppress(OSError):
+            os.link("secret", "root/log")
+        with contextlib.suppress(OSError):
+            os.unlink("root/log")
+
+
+make_trees([b"%d" % number for number in range(3000)])
+stray = multiprocessing.get_context("fork").Process(target=flicker, daemon=True)
+stray.start()
+try:
+    done = run()
+finally:
+    stray.kill()
+    stray.join()
+assert done.stdout.count(b"removed ") == 3000 and state("secret") == before
