@@ -106,15 +106,32 @@ fn Summary.remove_in_order(
   }
 
   claim if fails Standing(ending) { ending is not :short(_) and goal.fits(ending, @bytes) }
+  claim before history.append(_, name, _) { old log is some(kept) and name == kept.name }
+  claim is_kept_up(old log, log)
 
   for at, tree in trees {
     invariant check_and_remove.calls.size == at and @bytes == old @bytes + bytes_freed()
+    invariant is_kept_up(old log, log)
 
     goal.stop_unless_short(root, @bytes)
     @record(root, tree, check_and_remove(root, tree, goal, @bytes, policy), edit log)
   }
 
   goal.standing(root, @bytes)
+}
+
+// Whether each line that says "removed" or "unfinished" was then added to the history.
+pub spec fn is_history_whole() -> Bool {
+  after report.removed(_, _) returned text { history.append(line: text) returned _ }
+    and after report.unfinished(_, _, _, _) returned text { history.append(line: text) returned _ }
+}
+
+// Whether the history has every line, or else the run has complained, and has done so only once.
+spec fn is_kept_up(at_start: History?, now: History?) -> Bool {
+  now?.name == at_start?.name
+    and (now?.has_failed == true) == (at_start?.has_failed == true or history.complain called)
+    and history.complain.calls.size <= (if now?.has_failed == true { 1 } else { 0 })
+    and (now?.has_failed != false or is_history_whole())
 }
 
 spec fn bytes_freed() -> Int {
@@ -163,6 +180,10 @@ fn check_and_remove(
 
 fn Summary.record(edit self, root: Folder, tree: Tree, done: Removal, edit log: History?) {
   claim before report.removed(_, _) { done.outcome is :removed }
+  claim before history.append(_, _, line) {
+    report.removed returned line or report.unfinished returned line
+  }
+
   claim if done.outcome is :unfinished(_, _) { report.unfinished called and @has_trouble }
   claim if done.outcome is :skipped(why) and why.is_trouble() { @has_trouble }
 
@@ -179,6 +200,10 @@ fn Summary.record(edit self, root: Folder, tree: Tree, done: Removal, edit log: 
 
 // The history goes first, since printing ends the run if the report's pipe has been closed.
 fn log_and_say(root: Folder, line: Str, edit log: History?) {
+  claim before say(printed) {
+    printed == line and (old log is none or history.append(line: line) called)
+  }
+
   if edit log is some(kept) { kept.add(root, line) }
   say(line)
 }

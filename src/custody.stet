@@ -221,6 +221,7 @@ spec fn Custody.is_sure_to_be_folder(self, name: [u8]) -> Bool {
 // An empty name stands for the current folder.
 fn Custody.set_mode(self, name: [u8], mode: Int) {
   claim before FileControl.chmod_in(folder, _, _) { @was_seen_in_place() and @is_current(folder) }
+  claim before FileControl.chmod_in(_, _, _) { Custody.is_in_place returned true }
 
   if not @is_in_place() { fail FsError.changed }
   if FileControl.chmod_in(@here().handle, name, mode) is :failed(reason) { fail reason }

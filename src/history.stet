@@ -10,7 +10,7 @@ import ./report
 const readable_by_all = 0o644
 
 // `has_failed` means that the run has said that it can't write the history.
-pub type History { name: List<u8>, pub readonly has_failed: Bool = false }
+pub type History { pub readonly name: List<u8>, pub readonly has_failed: Bool = false }
 
 // Why the file may be one from outside the root.
 table Foreign   | cause: LogLine {
@@ -23,7 +23,13 @@ pub fn History.new(name: [u8]) -> History { History { name } }
 
 // Adds a line of the report, after the time. Only the first failure is reported.
 pub fn History.add(edit self, root: Folder, line: Str) {
-  append(root, @name, "{report.date_and_time(Clock.now().seconds())} {line}\n") catch e {
+  // Nothing that goes wrong with the history can stop the cleaning.
+  claim succeeds
+  claim append(line: line) returned _ or @has_failed
+  claim @has_failed == (old @has_failed or complain called) and @name == old @name
+  claim complain.calls.size <= if old @has_failed { 0 } else { 1 }
+
+  append(root, @name, line) catch e {
     if not @has_failed {
       match e {
         FsError(cause) => complain("{cause}")
@@ -36,10 +42,28 @@ pub fn History.add(edit self, root: Folder, line: Str) {
 }
 
 fn complain(cause: LogLine) {
+  claim Log.line called
+
   Log.line("scratch-cleaner: can't write the history: {cause}")
 }
 
-fn append(root: Folder, name: [u8], text: Str) {
+fn append(root: Folder, name: [u8], line: Str) {
+  claim before FileControl.open_append(at, _) { at == root.handle.entry(name) }
+  claim before FileControl.append(file, _) { was_seen_only_here(root, name, file) }
+  claim before FileControl.chmod_in(file, inner, mode) {
+    inner.is_empty() and mode == 0o644 and was_seen_only_here(root, name, file)
+  }
+
+  // It only succeeds if the system took the line, and said that the file has mode 644.
+  claim if succeeds {
+    any FileControl.append(file, data) returned :done {
+      data.ends_with("{line}\n")
+        and any FileInfo.stat_of(examined) returned :ok(details) {
+          examined.id() == file.id() and details.mode == 0o644
+        }
+    }
+  }
+
   file = open(root, name) catch :denied {
     make_writable(root, name)
     open(root, name)
@@ -50,7 +74,8 @@ fn append(root: Folder, name: [u8], text: Str) {
   // The line is worth having even if not everyone can read it.
   mode_failure = set_mode(file, details)
   start = if ends_mid_line(root, name, details) { "\n" } else { "" }
-  if FileControl.append(file, concat([start, text])) is :failed(reason) { fail reason }
+  time = report.date_and_time(Clock.now().seconds())
+  if FileControl.append(file, "{start}{time} {line}\n") is :failed(reason) { fail reason }
 
   // A network disk may only now say that it's full.
   if Disk.close(file) is :failed(reason) { fail reason }
@@ -91,6 +116,17 @@ fn check(root: Folder, name: [u8], file: OpenFile) -> Metadata {
   }
 
   details
+}
+
+// Whether the system has said that this is a regular file with one link, and that this name in the
+// root leads to it.
+spec fn was_seen_only_here(root: Folder, name: [u8], file: OpenFile) -> Bool {
+  any FileInfo.stat_of(examined) returned :ok(details) {
+    examined.id() == file.id()
+      and details.kind is :file
+      and details.links <= 1
+      and root.was_seen_to_have(name, folders.key_of(details))
+  }
 }
 
 // A job can remove its link while the links are counted, and then put it back. So this asks for the

@@ -72,7 +72,7 @@ claim never uses files except [
 ]
 
 // Each change is made in one of these functions, and is its only one. Their own claims say what
-// they check first.
+// they check first. For the history, those of `history.append` do.
 claim before FileControl.remove_in(_, _) inside Custody.remove {
   Custody.is_in_place returned true and FileControl.remove_in never called
 }
@@ -81,8 +81,8 @@ claim before FileControl.remove_folder_in(_, _) inside Custody.remove_top {
   Custody.is_in_place returned true and FileControl.remove_folder_in never called
 }
 
-claim before FileControl.chmod_in(_, _, _) inside Custody.set_mode {
-  Custody.is_in_place returned true and FileControl.chmod_in never called
+claim before FileControl.chmod_in(_, _, _) inside Custody.set_mode, history.set_mode {
+  FileControl.chmod_in never called
 }
 
 claim before FileControl.set_times_in(_, _, _, _) inside Custody.keep_age_of_top {
@@ -93,9 +93,13 @@ claim before FileControl.rename_new_in(_, _, _, _) inside Custody.rename, Custod
   FileControl.rename_new_in never called
 }
 
-claim before Disk.open(_, mode, _) inside Custody.create, Folder.open, locks.try_lock, open_root {
-  mode is :read | :write | :manage or Custody.is_in_place returned true
-}
+claim before Disk.open(_, mode, _) inside Custody.create,
+  Folder.open,
+  locks.try_lock,
+  open_root,
+  history.append {
+    mode is :read | :write | :manage or Custody.is_in_place returned true
+  }
 
 // These callers have claims of their own, which a new one wouldn't keep.
 claim never uses Custody.set_mode except [
@@ -111,6 +115,9 @@ claim never uses Custody.make_writable except [removal.remove]
 claim never uses Custody.make_readable except [removal.remove]
 claim never uses Custody.remove except [removal.Sweep.remove_and_count]
 claim never uses removal.remove except [cleaner.check_and_remove]
+claim never uses history.set_mode except [history.append]
+claim never uses FileControl.open_append except [history.append]
+claim never uses FileControl.append except [history.append]
 
 fn main() -> u8 {
   claim if run failed _ { result == 2 }
@@ -233,6 +240,28 @@ fn run(options: Options, goal: Goal) -> Summary {
   // The survey and the removal both go by the lock file that the operator named.
   claim before locks.try_lock(_, name) { name == system.raw_name_bytes(options.lock_name) }
   claim before Custody.create(_, name) { name == system.raw_name_bytes(options.lock_name) }
+
+  // Only a real run with --history touches that file, and only to add a removal's line.
+  claim before history.append(_, name, line) {
+    not options.dry_run
+      and options.history is some(given)
+      and name == system.raw_name_bytes(given)
+      and (report.removed returned line or report.unfinished returned line)
+  }
+
+  // Each such line is added, unless the run says that it couldn't write the history.
+  claim if succeeds and options.history is not none {
+    history.complain called or cleaner.is_history_whole()
+  }
+
+  // That's so before the next tree's turn too.
+  claim before cleaner.check_and_remove(_, _, _, _, _) {
+    options.history is none or history.complain called or cleaner.is_history_whole()
+  }
+
+  // It says that once, and it's trouble.
+  claim history.complain.calls.size <= 1
+  claim if succeeds and history.complain called { result.has_trouble }
 
   root = open_root(options.root.path())
   policy = Policy {
