@@ -92,8 +92,8 @@ README.md or NOTES.md allows each of these.
 Not tried: mounts, a full disk, reflinks, network disks and a machine without /proc.
 
 ### What's called proved
-In a scratch copy with all five of these slips, `stet prove` still proved all 151 claims. I didn't run
-the tests on it. README.md has to call these jobs only tested.
+In a scratch copy with all five of these slips, `stet prove` still proved all 151 claims. Each of the
+four changed files failed the tests by itself. README.md now calls these jobs only tested.
 - `measure.tree` throws away its entries' dates at the end, so `--min-age` goes by creation alone.
 - A dry run doesn't look at locks.
 - A removed tree that frees 0 B gets no line, in the report or the history, and the rest say 1 B.
