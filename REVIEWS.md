@@ -99,3 +99,107 @@ four changed files failed the tests by itself. README.md now calls these jobs on
 - A removed tree that frees 0 B gets no line, in the report or the history, and the rest say 1 B.
 - Every `removed` and `unfinished` line names the first tree.
 - `history.append` writes a line of junk after each real one.
+
+## 2027-01-06, a second look, at 27b4fa3
+The code is the same, so bugs 1 to 5 are still open, and these are numbered on from them. All of this
+was seen in the built program, on ext4 unless it says otherwise. "A plain user" is as above.
+
+### Bugs, worst first
+**6. A job that's started afresh during a run loses its new tree, and a staler one is kept.**
+
+    mkdir -p root/a; (cd root/a; touch $(seq 50000)); sleep 1
+    for t in b c; do mkdir root/$t; head -c 10M /dev/zero > root/$t/out; sleep 1; done
+    scratch-cleaner root --free 5M &
+    while [ -d root/a ]; do :; done
+    rm -r root/b; mkdir root/b; head -c 10M /dev/zero > root/b/new; wait
+
+- Right: `skipped "b": it was moved or replaced during this run`, and `c` goes, as happens on tmpfs.
+  The stalest go first, and the new `b` is the freshest tree, which the survey never saw.
+- It did: `removed "b"`, with the old `b`'s date, kept `c`, and exited with 0, in 5 of 5 tries. In
+  each, ext4 gave the new folder the old one's inode number.
+
+`--min-age` kept the new tree there, but doesn't if it's made just after the old one's last
+measurement. That moment is brief, so hold it open with
+`strace -f -e inject=fstatfs:delay_enter=1000000:when=3`. Run `--keep-free 100% --min-age 3s` on one
+empty tree that's 4 s old, and after 0.5 s remove it, make it again and write a file in it.
+- Right: it's kept, by rule 8 in NOTES.md.
+- It did: removed it when it was half a second old, in the 3 of 4 tries that reused the number.
+
+**7. A job can get its lock during a removal, and lose all of its tree while it holds it.** As a plain
+user, run `--free 1` on a tree of 20,000 files whose `.lock` has mode 444, or is another user's with
+mode 644. Once the tree has been renamed, a job that has the folder open takes a shared fcntl lock on
+that file, as with Python's `lockf(file, LOCK_SH | LOCK_NB)`.
+- Right: the job is refused, as it is with the user's own `.lock` of mode 644. Or else the removal
+  stops: rule 2 says that a job that holds its lock keeps its tree, and NOTES.md says that the tree is
+  unfinished if a job gets the lock once its removal has begun.
+- It did: the job got the lock, and then listed all 20,000 files. The run deleted them, printed
+  `removed "a"`, and exited with 0. Root does so too, with another user's `.lock` in a top of mode 1777.
+
+**8. The dry run names one tree, and the real run deletes another.** The root is another user's, with
+mode 1777. So is the stalest tree, `theirs`, with mode 755. It and the user's own `mine` have 10 MiB
+each. As a plain user, run `--free 5M -n`, and then `--free 5M`, with nothing changed in between.
+- Right: the dry run lists `mine`. README.md says that it lists the trees that would go, and offers
+  it as the check before a risky run. SPEC.md asks for space that would really come back.
+- It did: only `would remove "theirs"`, with exit 0. The real run skipped that, and removed `mine`.
+
+**9. The report and the history give a wrong "last used".** Make `a` and `b` as in bug 6, wait 5 s, and
+run `--free 5M --history log`. While `a` is being removed, run `echo x > root/b/new`.
+- Right: `b` may go, since NOTES.md keeps the survey's order, but its line has the time of that write.
+  README.md says that a tree was last used when the newest thing in it was written, and `b` was
+  measured again after it.
+- It did: `removed "b": 10.0 MiB, last used 2027-01-06 16:18:27 UTC`, for a write at 16:18:32. So the
+  history tells a job that lost fresh work that its tree was idle.
+
+**10. The user's own folder of mode 300 is never removed if the tree's top is another user's.** Tree
+`a` is another user's with mode 777, as a farm's daemon may make it. `a/mine`, `a/mine/drop` of mode
+300, and `a/mine/drop/big` of 20 MiB are the user's own. As a plain user, run `--free 10M`.
+- Right: `a` goes, as it does if `drop` has mode 000. That's rule 6, and NOTES.md only asks that the
+  user own the folder above an unreadable one, which is so here.
+- It did: `unfinished "a": … can't remove ".cleaning-bfc05065fe906db3": access is denied`, removed a
+  fresher tree too, and exited with 1. The next run also left `big`.
+
+**11. A job that deletes its lock file as it unlocks gives false trouble.** A process keeps making,
+locking, deleting and closing `live/.lock`. Run `--free 1 -n`, with a stale tree beside it.
+- Right: exit 0. At each moment the lock is held, free or missing, and none of those is trouble.
+- It did: `skipped "live": can't check its lock: no such file or folder`, and exit 3, in 85 of 500 runs.
+
+### Known gaps that could hurt, for the owner to decide
+The tickets, README.md or NOTES.md allow each of these, or don't rule it out.
+- **A job can have root publish another user's private file.** A plain user moved a file of mode 600,
+  which it couldn't read, from a folder of mode 777 to the history's name. Root's next run gave it
+  mode 644, and the user then read it.
+- **A job that locks each step can lose a step's output, even with `--min-age`.** During the last
+  measurement of 200,000 files, `flock -n root/a/.lock sh -c 'echo r > root/a/result'` succeeded. The
+  tree then went, under `--min-age 2s`.
+- **A job that waited for the lock during a removal isn't protected by it.** It got the lock on the
+  deleted file, and made its folder again. The next run removed that, while it still held the lock.
+- **A workspace that's filled again with old files looks stale.** `--min-age 2s` removed an older
+  folder straight after `cp -a template/. root/a/`.
+- **Only the last `--lock-name` counts, with no warning.** `--lock-name one --lock-name two` removed a
+  tree while `one` was held.
+- **A slip in a level isn't refused.** `--keep-free 100..200G` starts at 100 bytes, so it had nothing to
+  do with 80 GiB free. `--keep-free 500T`, on a disk of 252 GiB, removed every tree.
+- **A plain user's run disturbs other users' trees, and frees nothing.** In a root that isn't sticky,
+  such a tree was left whole under a `.cleaning-` name. In a sticky one, a tree of mode 777 was given
+  a `.lock`, and root's next run skipped it as used too recently.
+- **Some dead trees are skipped by every run.** That's so if `.lock` is a folder or a symbolic link, as
+  `mkdir` and `ln -s` locks leave it. For a plain user, it's also so if it or the top has mode 000.
+- **A full disk can stay full.** With every rename made to fail for lack of space, a tree whose only
+  file was 80 levels down freed 0 B. A plain user's run also left a folder of mode 000 just two levels
+  down, a limit that NOTES.md doesn't give.
+
+### Tried, with no fault found
+- 150 random roots with two owners, sticky and set-group-ID folders, inner folders named like leftovers,
+  and shared and exclusive locks of both kinds. Locked and skipped trees, and a linked folder outside,
+  kept their names, modes and dates, and each total matched the blocks that went.
+- 1,100,000 hard links in one folder, shared with another tree (12 s, 160 MB).
+- Devices, sockets, an immutable file, files with ACLs, and a job that deletes its own tree meanwhile.
+- A history that's append-only or over the limit on file size, and standard error on /dev/full.
+- Root, lock and history names that aren't UTF-8, a root below a folder that can't be searched, and
+  many inherited descriptors. A root past the path limit is cleaned, and the run says that it can't
+  write the history.
+- Failures injected by strace: a kernel without openat2 or statx, a disk without exclusive renames or
+  flock, and errors in listing and removing. Folders were also swapped for links under the first two.
+
+Not tried: mounts, a disk that's really full, reflinks, network disks and a machine without /proc.
+What README.md calls proved wasn't checked again.
