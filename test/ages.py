@@ -6,16 +6,10 @@ import sys
 import time
 
 sys.dont_write_bytecode = True
-from helpers import clean, make_job, skip, write
+from helpers import clean, created, make_job, skip, write
 
 DAY = 86400
 TOO_FRESH = 'skipped "new": it was used too recently'
-
-
-def created(path):
-    """In seconds since 1970, or 0 if the disk doesn't record it."""
-    return int(subprocess.check_output(["stat", "--format=%W", path]))
-
 
 if created(".") == 0:
     skip("this disk records no creation times")

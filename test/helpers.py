@@ -1,6 +1,7 @@
 """What the scripts share. Each starts in an empty folder, with the built program in $PROGRAM."""
 import os
 import shutil
+import signal
 import subprocess
 import sys
 import time
@@ -17,6 +18,31 @@ def clean(*arguments, prefix=()):
     done = subprocess.run(command, capture_output=True, text=True, timeout=240)
     assert done.stderr == "", done.stderr
     return done.returncode, done.stdout.splitlines()
+
+
+def clean_with_pause(arguments, once_gone, meanwhile, prefix=AS_OWNER):
+    """Runs the cleaner, and holds it still for `meanwhile` as soon as the path `once_gone` goes.
+
+    Returns its exit code, the lines that it printed and its standard error.
+    """
+    command = [*prefix, os.environ["PROGRAM"], "root", *arguments]
+    run = subprocess.Popen(command, stdout=subprocess.PIPE, stderr=subprocess.PIPE, text=True)
+    try:
+        while os.path.exists(once_gone) and run.poll() is None:
+            pass
+        run.send_signal(signal.SIGSTOP)
+        os.waitid(os.P_PID, run.pid, os.WSTOPPED | os.WEXITED | os.WNOWAIT)
+        meanwhile()
+        run.send_signal(signal.SIGCONT)
+        output, errors = run.communicate(timeout=240)
+    finally:
+        run.kill()
+    return run.returncode, output.splitlines(), errors
+
+
+def created(path):
+    """In seconds since 1970, or 0 if the disk doesn't record it."""
+    return int(subprocess.check_output(["stat", "--format=%W", path]))
 
 
 def skip(reason):
