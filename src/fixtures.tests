@@ -22,10 +22,41 @@ pub fn make_file(path: Path, size: Int) {
 }
 
 pub fn set_modified(path: Path, when: Moment) {
-  file_details.set_times(path, FileTime.of(when), FileTime.of(when))
+  details = file_details.metadata(path, false) else panic("it's missing")
+  file_details.set_times(path, FileTime.of(when), details.accessed)
 }
 
 pub fn mode_of(path: Path) -> Int? { file_details.metadata(path, false)?.mode }
+
+// Gives a disk that records creation times. The fake disk has none, but it sets the time of access
+// as it makes a file or a folder, and then leaves that alone.
+pub data CreationTimes {}
+
+pub CreationTimes is FileInfo {
+  fn id_of(self, f: OpenFile) -> FileInfo.id_of {
+    match FileInfo.stat_of(f) {
+      :ok(details) =>
+        :ok(unix.FileIdentity { mount: details.device, created: details.accessed.to_nanos() })
+      :failed(reason) => :failed(reason)
+    }
+  }
+
+  forward stat,
+    stat_of,
+    open_parent,
+    read_folder,
+    read_names,
+    read_link_in,
+    disk_space,
+    get_attribute,
+    read_attributes,
+    check_access,
+    has_writer_in,
+    real_path_of,
+    take_cause,
+    forget_causes,
+    are_new_files_private
+}
 
 // Plays a stray process that keeps a folder's listing from ever ending, by names that come and go.
 // It works in each folder that has a file named "flood".

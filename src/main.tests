@@ -714,6 +714,47 @@ test "a new job that takes the tree's name, at any moment, keeps its tree" with 
   )
 }
 
+fn main_with_creation_times() -> u8 {
+  with FileInfo = fixtures.CreationTimes {} { main() }
+}
+
+// Sets the disk's clock, which dates what's made or changed from here on.
+fn set_disk_time(time: Moment) {
+  main_host().edit_disk(disk => { disk.time = time.micros() * 1000 })
+}
+
+// Like ext4, the fake disk gives a new folder the number of one that has just gone.
+test "a tree that's remade, at any moment after the survey, is skipped" with scenarios {
+  min_age = each("0s", "1h")
+  scenarios.run(main_with_creation_times, autostart: false, () => {
+    for day, name in ["a", "b", "c"] {
+      set_disk_time(Moment.epoch() + 24h * day)
+      make_small_tree(name)
+    }
+
+    set_disk_time(Clock.now())
+    operation = each(1..=max_operations)
+    (result, was_remade) = sim.pause_at_file_operation(
+      operation,
+      1m,
+      () => run_command("root --free 16K --min-age {min_age}"),
+      _ => {
+        if io.exists("root/a") or not io.exists("root/b") { return false }
+        io.remove_tree("root/b")
+        make_small_tree("b")
+        true
+      },
+    )
+
+    if operation == max_operations { expect was_remade != true }
+    if was_remade == true {
+      expect io.list_names("root") == ["b"] and io.list_names("root/b") == ["a.o"]
+      expect removed_by(result) == ["a", "c"] and result.exit_code == 0
+      expect result.stdout.lines()[1] == `skipped "b": it was moved or replaced during this run`
+    }
+  })
+}
+
 test "a tree that's made again is reported as unfinished" with scenarios {
   interrupt_each_operation(
     _ => {
