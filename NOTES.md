@@ -30,6 +30,8 @@ which wins, so the run says that it can't write the history. Is that what you wa
 11. With `--history`, every tree that a run reports as removed or unfinished has its line in the
     history, unless the run says that it couldn't write it.
 12. A history that can't be written never stops the cleaning.
+13. A folder that's made after the survey is never removed in an older tree's turn, where the disk
+    can show the difference.
 
 ## Other rules
 - Files and symbolic links directly in the root are left alone, and so is `lost+found`.
@@ -58,6 +60,8 @@ which wins, so the run says that it can't write the history. Is that what you wa
   in an unreadable folder doesn't protect it.
 - A tree is measured again when its turn comes, and is skipped if it's too fresh by then. The order
   of the trees stays as the survey found it.
+- A tree that's remade after the survey is skipped as moved or replaced, even if the new one is
+  locked or too recent.
 - Measuring takes each lock for an instant, so a job that tries its lock without waiting may be
   refused then. A job that waits for the lock during a removal gets it when its tree has gone.
 - A lease on a lock file holds the run up until Linux breaks it, which usually takes 45 s.

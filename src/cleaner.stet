@@ -171,11 +171,23 @@ fn check_and_remove(
 
     opened = closed_tops.open(root, tree.name, tree.top, policy.lock_name)
     done = removal.remove(root, tree, policy.lock_name)
-    if done.outcome is :skipped(_) { closed_tops.close(opened) }
+    if done.outcome is :skipped(why) {
+      closed_tops.close(opened)
+      fail why
+    }
+
     done
   } catch Skip(why) {
-    Removal { outcome: :skipped(why) }
+    // The reason may be about a newer folder, or come from the tree's being deleted meanwhile.
+    is_replaced = why is not :left_open(_) and has_gone(root, surveyed)
+    Removal { outcome: :skipped(if is_replaced { :replaced } else { why }) }
   }
+}
+
+// Whether the tree's name is known to lead to another folder by now, or to none.
+fn has_gone(root: Folder, tree: Tree) -> Bool {
+  top = root.open(tree.name) catch reason { return reason is :changed }
+  top.identity() != tree.top
 }
 
 fn Summary.record(edit self, root: Folder, tree: Tree, done: Removal, edit log: History?) {

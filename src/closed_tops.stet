@@ -3,7 +3,7 @@
 import unix { Metadata, Process }
 import ./custody { Custody }
 import ./folders { Folder }
-import ./plan { FileKey }
+import ./plan { Identity }
 import ./survey { Skip }
 
 const set_group_id = 0o2000
@@ -26,9 +26,9 @@ fn can_keep_mode(details: Metadata) -> Bool {
 }
 
 // Returns none, and changes nothing, unless the top is closed. Fails with a Skip.
-pub fn open(root: Folder, name: [u8], top: FileKey, lock_name: [u8]) -> Custody? {
+pub fn open(root: Folder, name: [u8], top: Identity, lock_name: [u8]) -> Custody? {
   claim before Custody.open_top(held) {
-    held.top().key() == top
+    held.top().identity() == top
       and (held.top().details.mode & 0o500) == 0o400
       and any Process.user() returned user { held.top().details.user == user }
   }

@@ -13,7 +13,7 @@ fn make_root(top_mode: Int) -> Folder {
   open_folder("root")
 }
 
-fn open_job(root: Folder) -> Custody? { open(root, "job", root.open("job").key(), ".lock") }
+fn open_job(root: Folder) -> Custody? { open(root, "job", root.open("job").identity(), ".lock") }
 
 test "only a closed top is opened, for its owner alone, and it gets its whole mode back" {
   (owner, others) = (each(4..8), each(0..8) * 0o1011)

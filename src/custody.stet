@@ -13,7 +13,7 @@ import system { Disk, FsError, OpenFile }
 import unix { FileControl, FileInfo, Metadata }
 import ./allowance { usual_new_names }
 import ./folders { Folder }
-import ./plan { FileKey }
+import ./plan { Identity }
 
 // A private name is this prefix, and then this many random bytes in hex.
 const private_prefix = ".cleaning-"
@@ -32,11 +32,11 @@ pub type Custody { root: read Folder, held: List<Held> }
   claim @held.size > 0
 
 // Fails with :changed unless the name still leads to the folder that was measured.
-pub fn Custody.open(root: Folder, name: [u8], measured: FileKey) -> Custody {
-  claim if succeeds { result.top().key() == measured }
+pub fn Custody.open(root: Folder, name: [u8], measured: Identity) -> Custody {
+  claim if succeeds { result.top().identity() == measured }
 
   top = root.open(name)
-  if top.key() != measured { fail FsError.changed }
+  if top.identity() != measured { fail FsError.changed }
   Custody { root, held: [Held { name, folder: top }] }
 }
 

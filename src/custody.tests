@@ -13,7 +13,7 @@ fn make_root() -> Folder {
   open_folder("root")
 }
 
-fn open_job(root: Folder) -> Custody { Custody.open(root, "job", root.open("job").key()) }
+fn open_job(root: Folder) -> Custody { Custody.open(root, "job", root.open("job").identity()) }
 
 test "a folder is hoisted and entered whatever its mode" {
   root = make_root()
@@ -102,7 +102,7 @@ test "only a folder's owner gains rights" {
 
 test "a tree that was replaced after it was measured isn't opened" {
   root = make_root()
-  measured = root.open("job").key()
+  measured = root.open("job").identity()
   io.rename("root/job", "root/other")
   io.make_folders("root/job")
   expect Custody.open(root, "job", measured) fails :changed

@@ -2,7 +2,7 @@
 // makes a change. Calls fail with an FsError.
 import system { Disk, FileTime, FsError, OpenFile }
 import unix { FileInfo, Metadata }
-import ./plan { FileKey }
+import ./plan { FileKey, Identity }
 
 // An open folder. `details` are from when it was opened. `mount` and `created` are none before
 // Linux 5.8, and `created` also on a disk that doesn't record it.
@@ -35,6 +35,12 @@ pub fn Folder.key(self) -> FileKey {
   claim result.device == @details.device and result.inode == @details.inode
 
   key_of(@details)
+}
+
+pub fn Folder.identity(self) -> Identity {
+  claim result.key == @key() and result.created == @created
+
+  Identity { key: @key(), created: @created }
 }
 
 // Whether the system has been asked when this folder was made, and named no time after this one.

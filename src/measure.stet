@@ -15,14 +15,14 @@ pub fn tree(
   new_folders: Size = usual_new_folders,
   new_names: Size = usual_new_names,
 ) -> Tree {
-  claim if succeeds { result.top == (old top).key() }
+  claim if succeeds { result.top == (old top).identity() }
   claim if succeeds and (old top).created is some(created) { created <= result.last_used }
 
   var budget = Allowance.new(Clock.now(), new_folders, new_names)
 
   // A copy can keep the dates of its original, but nothing can backdate a folder's creation.
   last_used = top.created else last_written(top.details)
-  var found = Tree { name, top: top.key(), last_used, usage: Usage {} }
+  var found = Tree { name, top: top.identity(), last_used, usage: Usage {} }
   count(edit found, top.details)
 
   // For each folder from the top to the current one, the subfolders that are still to be entered.

@@ -1,8 +1,11 @@
 // Decides the order in which trees go, and how much each would give back. It uses no ports.
 import system { FileTime }
 
-// Identifies a file or a folder, whatever names it has.
+// Identifies a file or a folder, whatever names it has, for as long as it exists or is open.
 pub data FileKey { device: Int, inode: Int }
+
+// Identifies a folder that isn't kept open. Once it's deleted, a new one may be given its key.
+pub data Identity { key: FileKey, created: FileTime? = none }
 
 // One name of a file that has several hard links. `bytes` come back only with the last of them.
 pub data SharedName { file: FileKey, name_count: Int, bytes: Size }
@@ -26,7 +29,7 @@ fn Amount.add(edit self, more: Amount) {
 // A job's tree, as it was measured.
 pub data Tree {
   name: List<u8>,
-  top: FileKey,
+  top: Identity,
   last_used: FileTime,
   usage: Usage,
   is_leftover: Bool = false,         // An earlier run began to remove it.

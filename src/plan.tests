@@ -1,7 +1,7 @@
 fn tree(name: Str, seconds: Int = 0, own_bytes: Size = 0, shared: [SharedName] = []) -> Tree {
   Tree {
     name: name.bytes,
-    top: FileKey { device: 1, inode: 1 },
+    top: Identity { key: FileKey { device: 1, inode: 1 } },
     last_used: FileTime.from_seconds(seconds),
     usage: Usage { own_bytes, own_inodes: 1, shared },
   }

@@ -62,6 +62,11 @@ pub fn remove(
     FileControl.remove_in never called and FileControl.chmod_in never called
   }
 
+  // It only works on the folder that was measured, and not on a later one with the same number.
+  claim before Sweep.hold_lock(_) {
+    any Custody.open(_, _, _) returned held { held.top().identity() == tree.top }
+  }
+
   // A tree that keeps refilling has only freed what two whole measurements show it to have lost.
   claim if result.outcome is :unfinished(:refilling, _) and result.bytes > 0 {
     not tree.is_partly_measured and not tree.has_missed_names and any measure.tree returned rest {

@@ -88,7 +88,7 @@ pub fn inspect(root: Folder, name: [u8], policy: Policy) -> Tree {
   // No tree is older than its top folder, whatever dates it has been given.
   claim if succeeds {
     any Folder.open(_, _) returned top {
-      top.key() == result.top and top.was_made_by(result.last_used)
+      top.identity() == result.top and top.was_made_by(result.last_used)
     }
   }
 
@@ -99,7 +99,7 @@ pub fn inspect(root: Folder, name: [u8], policy: Policy) -> Tree {
   if not closed_tops.is_closed(top, policy.lock_name) { return look_inside(name, top, policy) }
   if not policy.may_open_tops { fail Skip.closed }
 
-  opened = closed_tops.open(root, name, top.key(), policy.lock_name)
+  opened = closed_tops.open(root, name, top.identity(), policy.lock_name)
   tree = look_inside(name, top, policy) catch why {
     closed_tops.close(opened)
     fail why

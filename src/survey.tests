@@ -2,12 +2,18 @@ import io
 import system { Disk, FakeDisk, FileTime, Fs }
 import unix { FakeProcess, FileControl, FileInfo, Process }
 import ./fixtures { Flood, make_file, open_folder }
-import ./plan { FileKey, Usage }
+import ./plan { FileKey, Identity, Usage }
 
 with Fs, Disk, FileInfo, FileControl = FakeDisk.new(), Process = FakeProcess.new()
 
 fn is_kept(last_used: FileTime, min_age: Duration) -> Bool {
-  tree = Tree { name: "job", top: FileKey { device: 1, inode: 1 }, last_used, usage: Usage {} }
+  tree = Tree {
+    name: "job",
+    top: Identity { key: FileKey { device: 1, inode: 1 } },
+    last_used,
+    usage: Usage {},
+  }
+
   is_too_fresh(tree, min_age, Clock.now())
 }
 

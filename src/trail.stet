@@ -5,7 +5,7 @@
 import system { FsError }
 import unix { Process }
 import ./folders { Folder }
-import ./plan { FileKey }
+import ./plan { Identity }
 
 // More would hardly be faster.
 const usual_capacity = 32
@@ -16,7 +16,7 @@ const other_descriptors = 8
 // The top, the current folder and the one that's being opened.
 const least_capacity = 3
 
-type Step { name: List<u8>, key: FileKey }
+type Step { name: List<u8>, identity: Identity }
 type OpenLevel { depth: Size, folder: Folder }
 
 // `steps` lead from the top to the current folder. `open` is in order of depth, and starts with the
@@ -42,12 +42,12 @@ pub fn Trail.enter(edit self, name: [u8]) {
   for depth in @open[@open.size - 1].depth..@steps.size {
     step = copy @steps[depth]
     reopened = @open_next(step.name)
-    if reopened.key() != step.key { fail FsError.changed }
+    if reopened.identity() != step.identity { fail FsError.changed }
     @open.push(OpenLevel { depth: depth + 1, folder: reopened })
   }
 
   folder = @open_next(name)
-  @steps.push(Step { name, key: folder.key() })
+  @steps.push(Step { name, identity: folder.identity() })
   @open.push(OpenLevel { depth: @steps.size, folder })
 }
 
