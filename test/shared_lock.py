@@ -1,0 +1,42 @@
+#!/usr/bin/env python3
+"""A job that takes a shared lock during a removal keeps its tree, whoever's the lock file is."""
+import fcntl
+import os
+import sys
+
+sys.dont_write_bytecode = True
+from helpers import AS_OWNER, clean_with_pause, make_job, write
+
+
+def check(lock_mode, owner=-1, top_mode=0o755, prefix=AS_OWNER):
+    make_job("a", 0)
+    for number in range(20_000):
+        write(f"root/a/{number}", 0)
+    top, lock = os.open("root/a", os.O_RDONLY), os.open("root/a/.lock", os.O_RDONLY)
+    os.chown(lock, owner, owner)
+    os.chmod(lock, lock_mode)
+    os.chmod(top, top_mode)
+    had = []
+
+    def take_lock():
+        try:
+            fcntl.lockf(lock, fcntl.LOCK_SH | fcntl.LOCK_NB)
+        except BlockingIOError:
+            return
+        had.extend(os.listdir(top))
+
+    _, lines, _ = clean_with_pause(["--free", "1"], "root/a", take_lock, prefix)
+    os.close(lock)
+    if had:
+        # One entry may have been about to go.
+        assert len(os.listdir(top)) >= len(had) - 1, (len(had), lines)
+        assert lines[0].startswith('unfinished "a"') and "its lock is held" in lines[0], lines
+        _, lines, _ = clean_with_pause(["--free", "1"], "root/a", lambda: None, prefix)
+    assert lines[0].startswith("removed ") and os.listdir("root") == [], lines
+
+
+check(0o644)
+check(0o444)
+if os.geteuid() == 0:
+    check(0o644, owner=4242)
+    check(0o644, owner=4242, top_mode=0o1777, prefix=[])
