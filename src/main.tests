@@ -2,8 +2,8 @@
 import file_details
 import io
 import sim
-import system
-import unix { DiskSpace, FileInfo }
+import system { Disk }
+import unix { DiskSpace, FileControl, FileInfo }
 import server/scenarios { CommandResult, main_host, run_command }
 import ./fixtures { make_file, set_modified }
 
@@ -454,6 +454,7 @@ fn interrupt_each_operation<T: Owned>(
   check: fn(T, CommandResult),
   options: Str = "",
   top_mode: Int = 0o755,
+  lock_mode: Int? = none,
 ) {
   scenarios.run(main, autostart: false, () => {
     for top in ["root/job", "outside"] {
@@ -463,6 +464,11 @@ fn interrupt_each_operation<T: Owned>(
       for (name, mode) in [("a/b", 0), ("a", 0o555)] {
         file_details.set_metadata(folder, name, mode: mode)
       }
+    }
+
+    if lock_mode is some(mode) {
+      make_file("root/job/.lock", 0)
+      file_details.chmod("root/job/.lock", mode)
     }
 
     file_details.chmod("root/job", top_mode)
@@ -699,6 +705,37 @@ test "a job that locks a new lock file, at any moment, loses one more file at mo
   interrupt_each_operation(
     _ => break_lock_inside_tree(),
     (job, _) => if job is some((_, files)) { expect count_files_in_root() >= files - 1 },
+  )
+}
+
+// Plays a job that's inside the tree, and locks the file that's there. If it gets the lock, it
+// returns that and how many files the tree then had.
+fn lock_inside_tree(is_flock: Bool, mode: system.Lock) -> (io.File, Int)? {
+  [tree] = io.list_names("root") else return none
+  path: Path = "root/{tree}/.lock"
+  if not io.exists(path) { return none }
+  file = as_root(() => io.open_to_write(path))
+  is_granted = if is_flock {
+    FileControl.flock(file.handle, mode) is :done
+  } else {
+    Disk.lock(file.handle, 0, 1, mode) is :done
+  }
+
+  if not is_granted { return none }
+  (file, count_files_in_root())
+}
+
+test "any lock that a job gets, at any moment, stops the removal whatever the lock file's mode"
+    with scenarios {
+  (is_flock, mode) = (each(true, false), each(system.Lock.shared, :exclusive))
+  interrupt_each_operation(
+    _ => lock_inside_tree(is_flock, mode),
+    // One file may have been about to go.
+    (job, result) => if job is some((_, files)) and files > 0 {
+      expect count_files_in_root() >= files - 1
+      expect result.stdout.lines()[0].contains("its lock is held")
+    },
+    lock_mode: each(0o644, 0o444),
   )
 }
 
