@@ -12,7 +12,8 @@ which wins, so the run says that it can't write the history. Is that what you wa
 ## What must always hold
 1. Nothing outside the root is deleted or has its permissions changed, whatever is swapped or moved
    during the run.
-2. A job that holds its lock keeps its tree, and the mode of its top.
+2. A job that holds its lock keeps its tree, and the mode of its top, whatever the lock file's owner
+   or mode.
 3. The stalest trees go first, and no tree goes once the goal is met: by the space that has come
    back for `--free`, and by what the disk shows for a level.
 4. Only space that would really come back is counted: not the holes in a sparse file, and not a file
@@ -70,7 +71,8 @@ which wins, so the run says that it can't write the history. Is that what you wa
 - While folders can't be renamed, as on a full disk, removal goes 64 levels down. A deeper tree is
   unfinished until there's room.
 - If the root can't be written, each tree is skipped as it is, without being given a lock file.
-- If a job gets a tree's lock once its removal has begun, the tree is reported as unfinished.
+- If a job gets a tree's lock once its removal has begun, the tree is reported as unfinished. A job
+  can get a shared fcntl lock then if the cleaner can't write the lock file.
 - A tree is skipped if it has a mounted folder or a btrfs subvolume in it. A mounted file isn't
   noticed: it's in the estimate, and its tree is removed around it and reported as unfinished.
 - A tree is skipped, as one that couldn't be checked, if its top folder or lock file can't be read,

@@ -69,10 +69,22 @@ fn take_fcntl_lock(file: OpenFile, mode: system.Lock) -> Bool {
     :failed(reason) => fail reason
   }
 
-  // A shared lock is granted beside a job's shared one.
+  not has_other_holder(file)
+}
+
+// A file that can't be written only takes a shared fcntl lock, and a job can get one beside that at
+// any time.
+pub fn has_other_holder(file: OpenFile) -> Bool {
+  claim if succeeds and not result { was_seen_alone(file) }
+
   match Disk.is_locked(file, 0, whole_file) {
-    :unlocked => true
-    :locked => false
+    :unlocked => false
+    :locked => true
     :failed(reason) => fail reason
   }
+}
+
+// Whether the system has said that nobody else has an fcntl lock on this file.
+pub spec fn was_seen_alone(file: OpenFile) -> Bool {
+  Disk.is_locked(file, 0, whole_file) returned :unlocked
 }

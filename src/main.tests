@@ -445,7 +445,7 @@ test "a job whose name only looks like a leftover's is a tree like any other" wi
 }
 
 // More file operations than any run that's interrupted here makes.
-const max_operations = 290
+const max_operations = 305
 
 // Runs the cleaner on one job, and calls `interrupt` before each of its file operations in turn.
 // `check` gets what that returned, once the cleaner has ended.
@@ -1076,7 +1076,7 @@ test "once the disk can't be read, no more trees go" with scenarios {
   )
 }
 
-const max_operations_with_level = 420
+const max_operations_with_level = 430
 
 // Runs the cleaner with a level that two trees would meet, and calls `interrupt` before each of its
 // file operations in turn. `check` gets the trees that were still there then, and the result.
@@ -1319,7 +1319,7 @@ test "the history's own space counts for a level, but not in the total" with sce
   )
 }
 
-const max_operations_with_history = 270
+const max_operations_with_history = 280
 
 // Runs the cleaner with the history "log" on two trees, beside a private file that's outside the
 // root, and calls `interrupt` before each of its file operations in turn.

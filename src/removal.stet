@@ -136,7 +136,8 @@ fn begin(root: Folder, tree: Tree, lock_name: [u8], budget: Allowance) -> Sweep 
     if not calls_for_work_in_place(reason) { fail Skip.immovable(reason) }
   }
 
-  sweep.custody.make_writable()
+  // A read-only top has to be writable before the first attempt can give it a lock file.
+  if sweep.lock is none { sweep.custody.make_writable() }
   sweep
 }
 
@@ -192,6 +193,19 @@ fn Sweep.has_new_lock_file(self) -> Bool {
   not @has_lock() and @custody.top().examine(@lock_name) is not none
 }
 
+// The cleaner's lock doesn't always keep a job out. Fails with an Obstacle.
+fn Sweep.stop_if_job_has_lock(self) {
+  claim if succeeds and @lock is some(file) { locks.was_seen_alone(file) }
+
+  if @lock is some(file) {
+    is_held = locks.has_other_holder(file) catch reason {
+      fail Obstacle.lock(:unknown_lock(reason))
+    }
+
+    if is_held { fail Obstacle.lock(:locked) }
+  }
+}
+
 fn Sweep.attempt_with_retries(edit self) {
   claim Sweep.attempt.calls.size <= 5
 
@@ -219,11 +233,12 @@ fn Sweep.attempt(edit self) {
   @first_failure = none
   @budget.renew()
   @hold_lock() catch why { fail Obstacle.lock(why) }
+  @stop_if_job_has_lock()
   @custody.make_writable()
   {
     for name in @names_in_top() { @clear(name) }
     while @hoisted.pop() is some(name) {
-      @empty_folder(name) catch reason { @note(name, reason) }
+      @empty_folder(name) catch FsError(reason) { @note(name, reason) }
     }
 
     if not @custody.is_in_place() { fail Obstacle.moved }
@@ -243,6 +258,7 @@ fn Sweep.names_in_top(self) -> List<List<u8>> {
 fn Sweep.remove_top_if_empty(edit self) -> Bool {
   if not @names_in_top().is_empty() { return false }
   if @has_lock() { @clear(@lock_name) }
+  @stop_if_job_has_lock()
   @custody.remove_top()
   @bytes += folders.space_of(@custody.top().details)
   true
@@ -255,7 +271,7 @@ fn Sweep.clear(edit self, name: [u8]) {
     @remove_and_count(name, details) catch :not_empty {
       if @budget.admits(details.changed) { @hoist_or_empty(name) }
     }
-  } catch reason {
+  } catch FsError(reason) {
     @note(name, reason)
   }
 }
@@ -296,12 +312,17 @@ fn Sweep.remove_and_count(edit self, name: [u8], details: Metadata) {
       )
   }
 
+  claim before FileControl.remove_in(_, _) {
+    if old @lock is some(file) { locks.was_seen_alone(file) }
+  }
+
   // Space is only counted once the system has confirmed the removal.
   claim @bytes
     == old @bytes
       + if FileControl.remove_in returned :done { folders.space_freed_by(details) } else { 0 }
 
   if @has_new_lock_file() { fail FsError.changed }
+  @stop_if_job_has_lock()
   @custody.remove(name)
   if not folders.has_other_names(details) { @bytes += folders.space_of(details) }
 }
