@@ -268,7 +268,7 @@ fn Sweep.remove_top_if_empty(edit self) -> Bool {
 fn Sweep.clear(edit self, name: [u8]) {
   {
     details = @custody.here().examine(name) else return
-    @remove_and_count(name, details) catch :not_empty {
+    @remove_and_count(name, details) catch FsError(:not_empty) {
       if @budget.admits(details.changed) { @hoist_or_empty(name) }
     }
   } catch FsError(reason) {
