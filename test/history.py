@@ -23,8 +23,8 @@ def make_trees(names):
         write(b"root/" + name + b"/file")
 
 
-def run(name="log", size="1P", setup="true", stdout=subprocess.PIPE):
-    command = [*AS_OWNER, os.environ["PROGRAM"], "root", "--free", size, "--history", name]
+def run(name="log", size="1P", setup="true", stdout=subprocess.PIPE, prefix=AS_OWNER):
+    command = [*prefix, os.environ["PROGRAM"], "root", "--free", size, "--history", name]
     shell = ["sh", "-c", f'{setup} && exec "$@"', "sh"]
     return subprocess.run([*shell, *command], stdout=stdout, stderr=subprocess.PIPE, timeout=240)
 
@@ -101,3 +101,12 @@ finally:
     stray.kill()
     stray.join()
 assert done.stdout.count(b"removed ") == 3000 and state("secret") == before
+
+# Root doesn't publish another user's private file that a job has moved to the history's name.
+if os.geteuid() == 0:
+    make_trees([b"job"])
+    os.chown("secret", 4242, 4242)
+    os.rename("secret", "root/log")
+    done = run(size="1", prefix=[])
+    assert state("root/log") == before, state("root/log")
+    assert_only_history_failed(done)
