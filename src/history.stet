@@ -54,6 +54,10 @@ fn append(root: Folder, name: [u8], line: Str) {
     inner.is_empty() and mode == 0o644 and was_seen_only_here(root, name, file)
   }
 
+  // Nobody gains the right to read another user's file, and a private one isn't written either.
+  claim before FileControl.chmod_in(file, _, _) { was_seen_own_or_public(file) }
+  claim before FileControl.append(file, _) { was_seen_own_or_public(file) }
+
   // It only succeeds if the system took the line, and said that the file has mode 644.
   claim if succeeds {
     any FileControl.append(file, data) returned :done {
@@ -126,6 +130,15 @@ spec fn was_seen_only_here(root: Folder, name: [u8], file: OpenFile) -> Bool {
       and details.kind is :file
       and details.links <= 1
       and root.was_seen_to_have(name, folders.key_of(details))
+  }
+}
+
+// Whether the system has said that this is the user's own file, or that its owner, its group and
+// all others may read it.
+spec fn was_seen_own_or_public(file: OpenFile) -> Bool {
+  any FileInfo.stat_of(examined) returned :ok(details) {
+    examined.id() == file.id()
+      and (Process.user() returned details.user or (details.mode & 0o444) == 0o444)
   }
 }
 

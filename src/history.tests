@@ -122,3 +122,20 @@ test "a link that leads nowhere makes no file" {
   file_details.make_symlink("../made", "root/log")
   expect add_lines(root, ["one"]).has_failed and not io.exists("made")
 }
+
+test "another user's file is left as it is, unless everyone can read it already" {
+  root = make_root()
+  io.save("root/log", "older\n")
+  rights = [each(0, 2, 4, 6), each(0, 2, 4, 6), each(0, 2, 4, 6)]
+  mode = rights[0] * 0o100 + rights[1] * 0o10 + rights[2]
+  file_details.chmod("root/log", mode)
+  file_details.chown("root/log", 4242, 4242)
+  history = add_lines(root, ["one"])
+  if rights.all(right => right >= 4) {
+    expect io.read_text("root/log") == "older\n{start} one\n"
+    expect mode_of("root/log") == 0o644 and not history.has_failed
+  } else {
+    expect io.read_text("root/log") == "older\n" and mode_of("root/log") == mode
+    expect Log.lines == complaint("it's another user's private file")
+  }
+}
