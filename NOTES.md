@@ -1,13 +1,7 @@
 # Notes
 
 ## Open questions about the spec
-The ticket gives the history mode 644 "whatever its mode was". In two cases that clashes with rule 1,
-which wins, so the run says that it can't write the history. Is that what you want?
-- NAME is a symbolic link, has a second hard link, or is a mounted file. Any job that can write the
-  root could plant a link to a file outside it. Nothing is added even if that file has mode 644
-  already, so rotate with `mv` or `cp`, and not with `ln`.
-- The cleaner isn't root, and may neither read nor write the file, as with mode 000. Its mode could
-  then only be changed by name, which would reach a hard link that had just been swapped in.
+None.
 
 ## What must always hold
 1. Nothing outside the root is deleted or has its permissions changed, whatever is swapped or moved
@@ -33,6 +27,7 @@ which wins, so the run says that it can't write the history. Is that what you wa
 12. A history that can't be written never stops the cleaning.
 13. A folder that's made after the survey is never removed in an older tree's turn, where the disk
     can show the difference.
+14. Writing the history never lets anyone read another user's file who couldn't before.
 
 ## Other rules
 - Files and symbolic links directly in the root are left alone, and so is `lost+found`.
@@ -113,5 +108,11 @@ which wins, so the run says that it can't write the history. Is that what you wa
 - A line is still added if only the mode can't be set. A line that couldn't be added isn't tried
   again.
 - A folder that has the history's name is a tree like any other. Once it has gone, the file is made.
+- Rule 1 outranks the history's mode. A link or a mounted file is refused even if it has mode 644
+  already, so the history can't be rotated with `ln`.
+- Another user's history needs the right to read for its owner, its group and others alike, so mode
+  604 is refused. One that's accepted is given mode 644 like any other.
+- A history's owner is the one that the disk shows. Where that isn't the user who made it, as on NFS
+  with root_squash, one that the cleaner makes under a umask such as 077 is refused.
 - In a sticky root that everyone can write, a history that's another user's can't be written.
 - A lease on the history holds the run up, as one on a lock file does.

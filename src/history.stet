@@ -9,14 +9,18 @@ import ./report
 
 const readable_by_all = 0o644
 
+// Read, for everyone.
+const read_rights = 0o444
+
 // `has_failed` means that the run has said that it can't write the history.
 pub type History { pub readonly name: List<u8>, pub readonly has_failed: Bool = false }
 
-// Why the file may be one from outside the root.
+// Why the file isn't the cleaner's to change.
 table Foreign   | cause: LogLine {
   symbolic_link | "it's a symbolic link"
   hard_link     | "it has another hard link"
   mount         | "it's a mounted file"
+  private       | "it's another user's private file"
 }
 
 pub fn History.new(name: [u8]) -> History { History { name } }
@@ -109,12 +113,19 @@ fn make_writable(root: Folder, name: [u8]) {
   if set_mode(file, check(root, name, file)) is some(reason) { fail reason }
 }
 
-// Describes the file, and fails unless its only name is this one in the root.
+// Describes the file, and fails unless it may be published, and its only name is this one in the
+// root.
 fn check(root: Folder, name: [u8], file: OpenFile) -> Metadata {
   details = folders.details_of(file)
   if details.kind is not :file { fail FsError.not_file }
   if details.links > 1 { fail Foreign.hard_link }
   if is_mounted(root, file, details) { fail Foreign.mount }
+
+  // A job can move a file that it can't read.
+  if details.user != Process.user() and (details.mode & read_rights) != read_rights {
+    fail Foreign.private
+  }
+
   if not has_kept_name(root, name, file) or not root.has(name, folders.key_of(details)) {
     fail FsError.changed
   }

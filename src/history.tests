@@ -102,11 +102,11 @@ test "a file outside keeps its mode and its contents, whatever leads to it" {
   io.save("secret", "x\n")
   mode = each(0o600, 0o644, 0o400)
   file_details.chmod("secret", mode)
-  kind = each(Foreign.all)
+  kind = each(Foreign.symbolic_link, :hard_link, :mount)
   match kind {
     :symbolic_link => file_details.make_symlink("../secret", "root/log")
     :hard_link => file_details.make_hard_link("secret", "root/log")
-    :mount => {
+    else => {
       io.rename("secret", "root/log")
       FileInfo.id_of.answer_next(:ok(FileIdentity { mount: 99, created: none }))
     }
