@@ -1425,3 +1425,30 @@ test "a disk that's full of other things doesn't stop the cleaning" with scenari
     expect result.stderr == "{history_complaint}the disk is full\n"
   })
 }
+
+test "--lock-name can't be repeated, though other options can" with scenarios {
+  with_small_trees([leftover, other_leftover, "new"], () => {
+    make_file("root/{leftover}/one", 0)
+    make_file("root/{other_leftover}/two", 0)
+    older = "an older line\n"
+    io.save("root/cleaned.log", older)
+    before = snapshot("root")
+    for arguments in [
+      "root --free 8K --min-age 1h --lock-name one --lock-name two",
+      "--lock-name=one root --free 8K -n --lock-name one",
+      "root --keep-free 1K --lock-name .lock --history cleaned.log --lock-name=two",
+    ] {
+      result = run_command(arguments)
+      expect result.exit_code == 2 and result.stdout == "" and result.stderr.contains("--lock-name")
+      expect snapshot("root") == before and io.read_text("root/cleaned.log") == older
+    }
+
+    (first, second) = (removed_leftover(leftover), removed_leftover(other_leftover))
+    total = "freed 8.0 KiB (8192 bytes) of the 8.0 KiB asked for"
+    expect run_command("root --free 1M --free 8K --min-age 0s --min-age 1h --lock-name one")
+      == CommandResult { stdout: lines([skipped_new, first, total]) }
+    expect run_command("root --free 8K --min-age 1h --lock-name=two --history cleaned.log")
+      == CommandResult { stdout: lines([skipped_new, second, total]) }
+    expect io.read_text("root/cleaned.log") == older + dated([second])
+  })
+}
