@@ -1452,3 +1452,30 @@ test "--lock-name can't be repeated, though other options can" with scenarios {
     expect io.read_text("root/cleaned.log") == older + dated([second])
   })
 }
+
+table LockName | file: Str {
+  usual        | ".lock"
+  one          | "one"
+  two          | "two"
+}
+
+data LockOption { name: LockName, is_joined: Bool, is_before_root: Bool }
+type LockOptions = List<LockOption> where 1 <= it.size <= 4
+
+test "a job that holds any lock that the command line names keeps its tree" (given: LockOptions)
+    with scenarios {
+  var arguments = "root --free 1"
+  for option in given {
+    words = "--lock-name{if option.is_joined { "=" } else { " " }}{option.name.file}"
+    arguments = if option.is_before_root { "{words} {arguments}" } else { "{arguments} {words}" }
+  }
+
+  for held in given {
+    with_small_trees(["job"], () => {
+      _lock = hold_lock("root/job/{held.name.file}")
+      result = run_command(arguments)
+      expect io.exists("root/job/a.o")
+      expect result.exit_code == if given.size == 1 { 1 } else { 2 }
+    })
+  }
+}
