@@ -129,6 +129,10 @@ fn main() -> u8 {
   }
 
   options = cli.read<Options>(program) catch e { return cli.report(e) }
+  if repeats_lock_name() {
+    return cli.report(cli.invalid(program, "--lock-name can only be given once"))
+  }
+
   goal = goal_of(options) catch e { return cli.report(e) }
   summary = run(options, goal) catch e {
     return match e {
@@ -147,6 +151,15 @@ fn main() -> u8 {
   }
 
   if summary.standing is not :met { 1 } else if summary.has_trouble { 3 } else { 0 }
+}
+
+// The parser keeps just the last value, and a job may hold the first. A List would keep them all,
+// but --help would then say that the option can be repeated. The parser takes no separate value
+// that looks like an option, so each word that's counted here is one.
+fn repeats_lock_name() -> Bool {
+  words = Env.args()
+  options_end = words.find_where(word => word == "--") else words.size
+  words[..options_end].count(word => word.cut('=').0 == "--lock-name") > 1
 }
 
 fn goal_of(options: Options) -> Goal {

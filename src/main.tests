@@ -1453,6 +1453,14 @@ test "--lock-name can't be repeated, though other options can" with scenarios {
   })
 }
 
+test "a root or a value that only looks like --lock-name isn't a repeat" with scenarios {
+  scenarios.run(main, autostart: false, () => {
+    io.make_folders("--lock-name")
+    result = run_command("--free 0 --lock-name=--lock-name --history=--lock-name -- --lock-name")
+    expect result == CommandResult { stdout: "freed 0 B (0 bytes) of the 0 B asked for\n" }
+  })
+}
+
 table LockName | file: Str {
   usual        | ".lock"
   one          | "one"
