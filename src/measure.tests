@@ -2,7 +2,7 @@ import file_details
 import io
 import system { Disk, FakeDisk, Fs }
 import unix { FakeProcess, FileControl, FileInfo, Process }
-import ./fixtures { Digger, Flood, make_chain, make_file, open_folder, set_modified }
+import ./fixtures { CreationTimes, Digger, Flood, make_chain, make_file, open_folder, set_modified }
 
 with Fs, Disk, FileInfo, FileControl = FakeDisk.new(), Process = FakeProcess.new()
 
@@ -62,6 +62,68 @@ test "a tree is as fresh as the newest thing in it, whose date is no later than 
 
   set_modified("job/a/file", now + 9000h)
   expect measure_job().last_used == file_details.metadata("job/a/file", false)?.changed
+}
+
+table Entry | path: Str {
+  top       | "job"
+  folder    | "job/folder"
+  file      | "job/folder/file"
+}
+
+table Date | after_start: Duration {
+  long_ago | -9000h
+  recent   | 5h
+  present  | 9h
+  future   | 9000h
+}
+
+// What may be done to an entry without writing it.
+type Handling = chmod | chown | link_elsewhere | unlink_elsewhere
+type Handlings = List<(Entry, Handling)> where it.size <= 6
+
+fn handle(entry: Entry, handling: Handling) {
+  path = system.any_path(entry.path)
+  match handling {
+    :chmod => file_details.chmod(path, 0o700)
+    :chown => file_details.chown(path, none, 50)
+    :link_elsewhere => if entry is :file and not io.exists("elsewhere") {
+      file_details.make_hard_link(path, "elsewhere")
+    }
+    :unlink_elsewhere => io.remove("elsewhere")
+  }
+}
+
+fn set_disk_time(time: Moment) { Fs.time = time.micros() * 1000 }
+
+// The entries are made an hour apart, and are given their dates nine hours after the start.
+// The fake disk adds a fraction of a second for each call.
+test "only writing makes a tree fresher, and a date in the future counts as the entry's creation" (
+  dates: [Date; 3],
+  handlings: Handlings,
+) {
+  start = Clock.now()
+  for at, entry in Entry.all {
+    set_disk_time(start + 1h * at)
+    path = system.any_path(entry.path)
+    if entry is :file { make_file(path, 1) } else { io.make_folders(path) }
+  }
+
+  set_disk_time(start + 9h)
+  var expected = start
+  for at, entry in Entry.all {
+    date = start + dates[at].after_start
+    set_modified(system.any_path(entry.path), date)
+    expected = max(expected, if dates[at] is :future { start + 1h * at } else { date })
+  }
+
+  with FileInfo = CreationTimes {} {
+    expect measure_job().last_used.seconds == expected.seconds()
+    for at, (entry, handling) in handlings {
+      set_disk_time(start + 10h + 1h * at)
+      handle(entry, handling)
+      expect measure_job().last_used.seconds == expected.seconds()
+    }
+  }
 }
 
 test "a tree is no older than its top's creation, if the disk records that" {
