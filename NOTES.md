@@ -1,7 +1,11 @@
 # Notes
 
 ## Open questions about the spec
-None.
+Should a date that's only just ahead of the last change count as written? The rule for future dates
+has no margin, as the ticket asks. But Linux stamps changes by a clock that lags by a few
+milliseconds, so a job that touches an old file with the time from its own clock usually dates it
+"in the future". The file then counts as its creation, and that touch doesn't help it to `--min-age`.
+A margin of a second would mend that.
 
 ## What must always hold
 1. Nothing outside the root is deleted or has its permissions changed, whatever is swapped or moved
@@ -49,9 +53,8 @@ None.
   `job.lock`.
 - One run at a time may use a root, dry or not. A second exits with 2.
 - Trees of the same age go in order of name. A stale tree goes in its turn even if it frees little.
-- A modification time that's later than the file's last change counts as that change, so a date in
-  the future doesn't protect a tree. Reading a file doesn't make its tree fresher, and nor does a
-  chmod or a hard link that's made elsewhere.
+- Reading a file doesn't make its tree fresher. Nor does a chmod or a hard link that's made
+  elsewhere, within the limits that README.md gives for dates in the future.
 - A tree that can't all be read is as old as what was seen of it, so a file that was just rewritten
   in an unreadable folder doesn't protect it.
 - A tree is measured again when its turn comes, and is skipped if it's too fresh by then. The order
@@ -60,7 +63,8 @@ None.
   locked or too recent.
 - Measuring takes each lock for an instant, so a job that tries its lock without waiting may be
   refused then. A job that waits for the lock during a removal gets it when its tree has gone.
-- A lease on a lock file holds the run up until Linux breaks it, which usually takes 45 s.
+- A lease on a lock file holds the run up until Linux breaks it, which usually takes 45 s. So does a
+  write lease on a file that's dated in the future.
 - A tree with no lock file is given one while it's being removed. If that can't be made, as on a
   full disk, or is deleted, the removal stops as soon as a job makes and locks one.
 - While folders can't be renamed, as on a full disk, removal goes 64 levels down. A deeper tree is
@@ -81,8 +85,8 @@ None.
   root gets its mode back.
 - A set-group-ID top isn't opened unless the cleaner's user is in its group, since Linux would drop
   that bit for good. It's skipped as one whose lock can't be checked.
-- A closed top that's dated in the future is given the date of its last change before it's opened.
-  That's the date that it counts as, so its age stays the same.
+- A closed top that's dated in the future is given the date that it counts as before it's opened, so
+  its age stays the same.
 - Measuring changes no mode but a closed top's, so without root it leaves out folders that can't be
   read. The dry run then says "at least". Removal gives their owner the rights that it needs. For
   that, the cleaner's user has to own the folder above an unreadable one too.

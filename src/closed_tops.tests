@@ -2,7 +2,7 @@ import file_details
 import io
 import system { Disk, FakeDisk, Fs }
 import unix { FakeProcess, FileControl, FileInfo }
-import ./fixtures { mode_of, open_folder, set_modified }
+import ./fixtures { CreationTimes, mode_of, open_folder, set_modified }
 import ./measure
 
 with Fs, Disk, FileInfo, FileControl = FakeDisk.new(), Process = FakeProcess.new()
@@ -32,6 +32,18 @@ test "a top that's opened and closed keeps its age, whatever its date" {
   Fs.time += 2 * 3600 * 1_000_000_000
   close(open_job(root))
   expect measure.tree("job", root.open("job")).last_used == before
+}
+
+test "a top that's dated in the future still counts as its creation after it's opened and closed" {
+  with FileInfo = CreationTimes {} {
+    root = make_root(0o444)
+    made = root.open("job").created
+    Fs.time += 600 * 1_000_000_000
+    set_modified("root/job", Clock.now() + each(1h, 9000h))
+    Fs.time += 2 * 3600 * 1_000_000_000
+    close(open_job(root))
+    expect measure.tree("job", root.open("job")).last_used == made
+  }
 }
 
 test "another user's top isn't opened" {

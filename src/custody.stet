@@ -124,21 +124,21 @@ pub fn Custody.open_top(self) {
   @set_mode("", @top().details.mode | owner_rights)
 }
 
-// A date in the future counts as the time of the last change, and a change of mode would make that
-// now. So such a top is given the date that it counts as.
+// A date that's later than the last change counts as an earlier one, and a change of mode could
+// alter that. So such a top is given the date that it counts as.
 fn Custody.keep_age_of_top(self) {
   claim before FileControl.set_times_in(folder, name, modified, _) {
     @was_seen_in_place()
       and folder.id() == @top().handle.id()
       and name.is_empty()
-      and modified == min(@top().details.modified, @top().details.changed)
+      and modified == folders.last_written(@top().details, @top().created)
   }
 
   details = @top().details
-  if details.modified <= details.changed { return }
+  if not folders.is_dated_ahead(details) { return }
+  date = folders.last_written(details, @top().created)
   if not @is_in_place() { fail FsError.changed }
-  if FileControl.set_times_in(@top().handle, "", details.changed, details.accessed)
-      is :failed(reason) {
+  if FileControl.set_times_in(@top().handle, "", date, details.accessed) is :failed(reason) {
     fail reason
   }
 }

@@ -90,6 +90,20 @@ pub fn Folder.examine(self, name: [u8]) -> Metadata? {
   }
 }
 
+// When an entry of this folder was made, or none if the disk doesn't record that. Only an open file
+// can be asked. A link, a pipe or what can't be read gets the latest time that it could be, since
+// making it changed both it and this folder.
+pub fn Folder.creation_of(self, name: [u8], details: Metadata) -> FileTime? {
+  if @created is none { return none }
+  if details.kind is :file | :folder
+      and Disk.open(@handle.entry(name), :read, :private) is :ok(entry)
+      and FileInfo.id_of(entry) is :ok(identity) {
+    return identity.created.map(nanos => FileTime.from_nanos(nanos))
+  }
+
+  min(details.changed, @details.changed)
+}
+
 // Whether `name` still leads to this very file or folder.
 pub fn Folder.has(self, name: [u8], key: FileKey) -> Bool {
   claim if succeeds { result == @was_seen_to_have(name, key) }
@@ -148,6 +162,18 @@ pub fn key_of(details: Metadata) -> FileKey {
   claim result.device == details.device and result.inode == details.inode
 
   FileKey { device: details.device, inode: details.inode }
+}
+
+// A program can set any modification time, but not the time of the last change.
+pub fn is_dated_ahead(details: Metadata) -> Bool { details.modified > details.changed }
+
+// A file that's dated next century doesn't keep its tree fresh until then. It counts as its
+// creation, which unlike its last change stays the same after a chmod or a hard link.
+pub fn last_written(details: Metadata, created: FileTime?) -> FileTime {
+  claim if details.modified <= details.changed { result == details.modified }
+  claim if details.modified > details.changed { result == (created else details.changed) }
+
+  if is_dated_ahead(details) { created else details.changed } else { details.modified }
 }
 
 // The space that's allocated to it, which for a sparse file is less than its size.

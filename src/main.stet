@@ -95,6 +95,7 @@ claim before FileControl.rename_new_in(_, _, _, _) inside Custody.rename, Custod
 
 claim before Disk.open(_, mode, _) inside Custody.create,
   Folder.open,
+  Folder.creation_of,
   locks.try_lock,
   open_root,
   history.append {

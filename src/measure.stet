@@ -21,9 +21,9 @@ pub fn tree(
   var budget = Allowance.new(Clock.now(), new_folders, new_names)
 
   // A copy can keep the dates of its original, but nothing can backdate a folder's creation.
-  last_used = top.created else last_written(top.details)
+  last_used = top.created else folders.last_written(top.details, none)
   var found = Tree { name, top: top.identity(), last_used, usage: Usage {} }
-  count(edit found, top.details)
+  count(edit found, top.details, top.created)
 
   // For each folder from the top to the current one, the subfolders that are still to be entered.
   var waiting: List<Names> = [count_entries(edit found, top, edit budget)]
@@ -58,7 +58,14 @@ fn count_entries(edit found: Tree, folder: Folder, edit budget: Allowance) -> Na
         continue
       }
 
-      count(edit found, details)
+      // Asking for an entry's creation means opening it, so that's only done where it counts.
+      created = if folders.is_dated_ahead(details) {
+        folder.creation_of(name, details)
+      } else {
+        none
+      }
+
+      count(edit found, details, created)
       if details.kind is not :folder { continue }
       if budget.admits(details.changed) {
         subfolders.push(name)
@@ -73,8 +80,8 @@ fn count_entries(edit found: Tree, folder: Folder, edit budget: Allowance) -> Na
   subfolders
 }
 
-fn count(edit found: Tree, details: Metadata) {
-  claim found.last_used == max(old found.last_used, min(details.modified, details.changed))
+fn count(edit found: Tree, details: Metadata, created: FileTime?) {
+  claim found.last_used == max(old found.last_used, folders.last_written(details, created))
   claim found.usage.own_bytes == old found.usage.own_bytes + folders.space_freed_by(details)
   claim if details.kind is :folder or details.links <= 1 {
     found.usage.own_inodes == old found.usage.own_inodes + 1
@@ -91,7 +98,7 @@ fn count(edit found: Tree, details: Metadata) {
         ]
   }
 
-  found.last_used = max(found.last_used, last_written(details))
+  found.last_used = max(found.last_used, folders.last_written(details, created))
   bytes = folders.space_of(details)
   if folders.has_other_names(details) {
     file = folders.key_of(details)
@@ -108,7 +115,3 @@ fn go_on_without(edit found: Tree, reason: FsError) {
   if reason is not :denied | :changed { fail reason }
   found.is_partly_measured = true
 }
-
-// A program can set any modification time, but not the time of the last change. So a file that's
-// dated next century doesn't keep its tree fresh until then.
-fn last_written(details: Metadata) -> FileTime { min(details.modified, details.changed) }

@@ -126,6 +126,20 @@ test "only writing makes a tree fresher, and a date in the future counts as the 
   }
 }
 
+test "what's dated in the future and can't be opened counts as the latest that it can have been made" {
+  start = Clock.now()
+  io.make_folders("job")
+  set_disk_time(start + 1h)
+  if each(true, false) { make_file("job/shut", 1) } else { io.make_folders("job/shut") }
+  set_modified("job/shut", start + 9000h)
+  set_modified("job", start - 9000h)
+  set_disk_time(start + 2h)
+  file_details.chmod("job/shut", 0)
+  with FileInfo = CreationTimes {} {
+    expect measure_job().last_used.seconds == (start + 1h).seconds()
+  }
+}
+
 test "a tree is no older than its top's creation, if the disk records that" {
   now = Clock.now()
   io.make_folders("job")

@@ -47,7 +47,7 @@ for mode in ["444", "644"]:
     code, lines = clean("--free", "1P")
     assert code == 1 and os.listdir("root") == [], lines
 
-# A date in the future counts as the top's last change, which opening it mustn't move up.
+# Opening a top that's dated in the future mustn't make it fresher.
 make_job("future", 0)
 os.utime("root/future", (0, time.time() + 86400))
 os.chmod("root/future", 0o444)
