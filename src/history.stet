@@ -33,6 +33,9 @@ pub fn History.add(edit self, root: Folder, line: Str) {
   claim @has_failed == (old @has_failed or complain called) and @name == old @name
   claim complain.calls.size <= if old @has_failed { 0 } else { 1 }
 
+  // No line is written twice.
+  claim FileControl.append.calls.size <= 1
+
   append(root, @name, line) catch e {
     if not @has_failed {
       match e {

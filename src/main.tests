@@ -1387,19 +1387,31 @@ test "a hard link that's taken away again, at any moment, changes nothing outsid
   )
 }
 
-test "a history that's rotated, at any moment, has every line unless the run says otherwise"
-    with scenarios {
+// What the history is like as a run starts.
+table OldHistory | mode: Int? | text: Str {
+  missing        | none       | ""
+  usual          | 0o644      | "older\n"
+  read_only      | 0o400      | "older\n"
+  cut_short      | 0o200      | "old"
+}
+
+test "a history that's rotated, at any moment, gets each line once and whole" with scenarios {
+  before = each(OldHistory.all)
+  (rotated, makes_new_one) = each<(Path, Bool)>(("root/log.1", false), ("log.1", true))
   interrupt_run_with_history(
-    () => io.save("root/log", ""),
-    _ => io.rename("root/log", "root/log.1"),
+    () => if before.mode is some(mode) {
+      io.save("root/log", before.text)
+      file_details.chmod("root/log", mode)
+    },
+    _ => if io.exists("root/log") {
+      io.rename("root/log", rotated)
+      if makes_new_one { io.save_private("root/log", "") }
+    },
     result => {
-      kept = read_if_there("root/log.1") + read_if_there("root/log")
-      expect removed_by(result) == ["a", "b"]
-      if kept == dated(result.stdout.lines()[..2]) {
-        expect result.exit_code == 0 and result.stderr == ""
-      } else {
-        expect result.exit_code == 3 and result.stderr.starts_with(history_complaint)
-      }
+      expect removed_by(result) == ["a", "b"] and result.exit_code == 0 and result.stderr == ""
+      (older, newer) = as_root(() => (read_if_there(rotated), read_if_there("root/log")))
+      added = dated(result.stdout.lines()[..2])
+      expect older.lines() + newer.lines() == before.text.lines() + added.lines()
     },
   )
 }
