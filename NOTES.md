@@ -106,7 +106,8 @@ A margin of a second would mend that.
 - Measuring needs a limit of at least 10 open files, and is slow on very deep trees below about 16.
 - A line goes into the history just before it's printed, so a run that's killed may have recorded a
   tree that it didn't report. Lines aren't synced, so a power cut can lose the latest.
-- The history is opened anew for each line, so it can be rotated during a run.
+- The history is opened anew for each line, and again if it loses its name before it has been checked.
+  After ten tries for one line, the run says that it can't write the history.
 - If the history ends in the middle of a line, as after a full disk, that part stays, and the next
   line starts on a line of its own.
 - A line is still added if only the mode can't be set. A line that couldn't be added isn't tried

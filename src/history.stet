@@ -12,6 +12,9 @@ const readable_by_all = 0o644
 // Read, for everyone.
 const read_rights = 0o444
 
+// How often to open the history for one line. A job that keeps swapping it mustn't hold the run up.
+const max_tries = 10
+
 // `has_failed` means that the run has said that it can't write the history.
 pub type History { pub readonly name: List<u8>, pub readonly has_failed: Bool = false }
 
@@ -22,6 +25,10 @@ table Foreign   | cause: LogLine {
   mount         | "it's a mounted file"
   private       | "it's another user's private file"
 }
+
+// An open history that has passed its check. The line is worth having even if not everyone can read
+// it, so `mode_failure` waits until that has been added.
+type Prepared { file: OpenFile, mode_failure: FsError?, is_cut_short: Bool }
 
 pub fn History.new(name: [u8]) -> History { History { name } }
 
@@ -75,22 +82,34 @@ fn append(root: Folder, name: [u8], line: Str) {
     }
   }
 
-  file = open(root, name) catch :denied {
-    make_writable(root, name)
-    open(root, name)
-  }
-
-  details = check(root, name, file)
-
-  // The line is worth having even if not everyone can read it.
-  mode_failure = set_mode(file, details)
-  start = if ends_mid_line(root, name, details) { "\n" } else { "" }
+  Prepared { file, mode_failure, is_cut_short } = prepare_with_retries(root, name)
+  start = if is_cut_short { "\n" } else { "" }
   time = report.date_and_time(Clock.now().seconds())
   if FileControl.append(file, "{start}{time} {line}\n") is :failed(reason) { fail reason }
 
   // A network disk may only now say that it's full.
   if Disk.close(file) is :failed(reason) { fail reason }
   if mode_failure is some(reason) { fail reason }
+}
+
+// A history that's rotated before it's ready is given up, and the line goes to the next one.
+fn prepare_with_retries(root: Folder, name: [u8]) -> Prepared {
+  for _ in 1..max_tries {
+    return prepare(root, name) catch FsError(:changed | :missing) { continue }
+  }
+
+  prepare(root, name)
+}
+
+fn prepare(root: Folder, name: [u8]) -> Prepared {
+  file = open(root, name) catch :denied {
+    make_writable(root, name)
+    open(root, name)
+  }
+
+  details = check(root, name, file)
+  mode_failure = set_mode(file, details)
+  Prepared { file, mode_failure, is_cut_short: ends_mid_line(root, name, details) }
 }
 
 // Makes the file if it's missing. It follows no symbolic link, and opens nothing but a regular
@@ -105,7 +124,7 @@ fn open(root: Folder, name: [u8]) -> OpenFile {
 // Sets the mode of a read-only history of the user's own. It has to be opened for that, since a
 // change by name would reach a hard link that had just taken the name.
 fn make_writable(root: Folder, name: [u8]) {
-  found = root.examine(name) else fail FsError.denied
+  found = root.examine(name) else return
   if found.kind is :link { fail Foreign.symbolic_link }
   if found.user != Process.user() { fail FsError.denied }
   file = match Disk.open(root.handle.entry(name), :manage, :private) {
@@ -195,10 +214,12 @@ fn set_mode(file: OpenFile, details: Metadata) -> FsError? {
 }
 
 // A full disk may have cut the last line short. A file that can't be read is taken to be whole,
-// since that's no reason to lose the new line.
+// since that's no reason to lose the new line. Fails with :changed if it has lost its name.
 fn ends_mid_line(root: Folder, name: [u8], details: Metadata) -> Bool {
   if details.size <= 0 { return false }
-  :ok(file) = Disk.open(root.handle.entry(name), :read, :private) else return false
+  opened = Disk.open(root.handle.entry(name), :read, :private)
+  if not root.has(name, folders.key_of(details)) { fail FsError.changed }
+  :ok(file) = opened else return false
   var last: [u8; 1] = [0]
   Disk.read_at(file, details.size - 1, edit last) is :ok(1) and last[0] != '\n'
 }

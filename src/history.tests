@@ -58,6 +58,13 @@ test "a history that's rotated between two lines is made again" {
   expect io.read_text("root/log") == "{start} two\n"
 }
 
+test "a history that never keeps its name is given up on" {
+  root = make_root()
+  for _ in 0..max_tries { FileInfo.stat.answer_next(:failed(:missing)) }
+  expect add_lines(root, ["one"]).has_failed and io.read_text("root/log") == ""
+  expect Log.lines == complaint("{FsError.changed}")
+}
+
 test "a full disk is reported once, and a line that it cut short doesn't spoil the next" {
   root = make_root()
   Fs.free_bytes = 7
