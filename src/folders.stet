@@ -20,6 +20,14 @@ pub fn Folder.of(take handle: OpenFile) -> Folder {
       and FileInfo.stat_of(result.handle) returned :ok(result.details)
   }
 
+  claim if succeeds {
+    FileInfo.id_of returned :unsupported
+      or any FileInfo.id_of(asked) returned :ok(found) {
+        asked.id() == result.handle.id()
+          and result.created == found.created.map(nanos => FileTime.from_nanos(nanos))
+      }
+  }
+
   identity = match FileInfo.id_of(handle) {
     :ok(found) => some(found)
     :unsupported => none
