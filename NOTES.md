@@ -1,12 +1,5 @@
 # Notes
 
-## Open questions about the spec
-Should a date that's only just ahead of the last change count as written? The rule for future dates
-has no margin, as the ticket asks. But Linux stamps changes by a clock that lags by a few
-milliseconds, so a job that touches an old file with the time from its own clock usually dates it
-"in the future". The file then counts as its creation, and that touch doesn't help it to `--min-age`.
-A margin of a second would mend that.
-
 ## What must always hold
 1. Nothing outside the root is deleted or has its permissions changed, whatever is swapped or moved
    during the run.
