@@ -444,12 +444,29 @@ test "a job whose name only looks like a leftover's is a tree like any other" wi
   })
 }
 
-// More file operations than any run that's interrupted here makes.
-const max_operations = 305
+// Runs the cleaner, and calls `interrupt` with its process before one of its file operations. The
+// test is repeated for each operation in turn, so `max_operations` has to be more than the run
+// makes. Also returns what `interrupt` did, or none if the run ended first.
+fn run_interrupted<T: Owned>(
+  arguments: Str,
+  max_operations: Int,
+  interrupt: concurrent fn(Int) -> T,
+) -> (CommandResult, T?) {
+  operation = each(1..=max_operations)
+  (result, interruption) = sim.pause_at_file_operation(
+    operation,
+    1m,
+    () => run_command(arguments),
+    process => interrupt(process),
+  )
+
+  if operation == max_operations { expect interruption is none }
+  (result, interruption)
+}
 
 // Runs the cleaner on one job, and calls `interrupt` before each of its file operations in turn.
 // `check` gets what that returned, once the cleaner has ended.
-fn interrupt_each_operation<T: Owned>(
+fn interrupt_run_on_job<T: Owned>(
   interrupt: concurrent fn(Int) -> T,
   check: fn(T, CommandResult),
   options: Str = "",
@@ -472,15 +489,8 @@ fn interrupt_each_operation<T: Owned>(
     }
 
     file_details.chmod("root/job", top_mode)
-    operation = each(1..=max_operations)
-    (result, interruption) = sim.pause_at_file_operation(
-      operation,
-      1m,
-      () => run_command("root --free 1G {options}"),
-      process => interrupt(process),
-    )
-
-    if operation == max_operations { expect interruption is none }
+    (result, interruption) =
+      run_interrupted("root --free 1G {options}", max_operations: 305, interrupt)
     if interruption is some(value) { check(value, result) }
   })
 }
@@ -531,7 +541,7 @@ fn swap_for_link(prefix: Str, destination: Path, target: Path) {
 
 test "a link that takes any folder's place, at any moment, isn't followed" with scenarios {
   victim = each("job", "a", "b", ".cleaning-")
-  interrupt_each_operation(
+  interrupt_run_on_job(
     _ => {
       swap_for_link(victim, "root/aside", "/here/outside")
       snapshot("outside")
@@ -543,7 +553,7 @@ test "a link that takes any folder's place, at any moment, isn't followed" with 
 test "a link that takes a closed top's place, at any moment, changes no mode outside"
     with scenarios {
   is_symbolic = each(true, false)
-  interrupt_each_operation(
+  interrupt_run_on_job(
     _ => {
       before = snapshot("outside")
       if is_symbolic {
@@ -574,7 +584,7 @@ fn swap_for_hard_link(mode: Int) {
 
 test "a hard link that takes a folder's place, at any moment, keeps its mode" with scenarios {
   mode = each(0, 0o555)
-  interrupt_each_operation(
+  interrupt_run_on_job(
     _ => {
       before = snapshot("outside")
       swap_for_hard_link(mode)
@@ -586,7 +596,7 @@ test "a hard link that takes a folder's place, at any moment, keeps its mode" wi
 
 test "a folder that a job moves out of the root, at any moment, loses nothing" with scenarios {
   victim = each("job", "a", "b")
-  interrupt_each_operation(
+  interrupt_run_on_job(
     _ => {
       swap_for_link(victim, "outside/moved", "/here/outside/moved")
       snapshot("outside")
@@ -600,7 +610,7 @@ test "a folder that a job moves out of the root, at any moment, loses nothing" w
 }
 
 test "a tree that's made read-only, at any moment, is removed all the same" with scenarios {
-  interrupt_each_operation(
+  interrupt_run_on_job(
     _ => as_root(() => {
       for entry in io.walk("root", _ => true) {
         file_details.chmod(system.any_path("root/{entry.name}"), 0o555)
@@ -614,7 +624,7 @@ test "a tree that's made read-only, at any moment, is removed all the same" with
 
 test "a job that gets its lock, at any moment, keeps its tree" with scenarios {
   (name, options) = each((".lock", ""), ("busy", "--lock-name busy"))
-  interrupt_each_operation(
+  interrupt_run_on_job(
     _ => some(io.lock("root/job/{name}", wait: 0s)) catch io.Error {
       reason: :busy | :missing,
       ..,
@@ -631,7 +641,7 @@ test "a job that gets its lock, at any moment, keeps its tree" with scenarios {
 test "a job that gets its lock, at any moment, keeps its closed top, even if it renames it"
     with scenarios {
   name = each("job", "renamed")
-  interrupt_each_operation(
+  interrupt_run_on_job(
     _ => as_root(() => {
       lock = io.lock("root/job/.lock", wait: 0s) catch io.Error { reason: :busy | :missing, .. } {
         return none
@@ -650,19 +660,12 @@ test "a job that gets its lock, at any moment, keeps its closed top, even if it 
 
 test "--min-age keeps a tree that's used at any moment before its turn" with scenarios {
   with_three_jobs(() => {
-    operation = each(1..=max_operations)
-    (_, was_used) = sim.pause_at_file_operation(
-      operation,
-      1m,
-      () => run_command("root --free 17K --min-age 1h"),
-      _ => {
-        is_waiting = io.list_names("root").size == 3
-        if is_waiting { make_file("root/mid/file", 1) }
-        is_waiting
-      },
-    )
+    (_, was_used) = run_interrupted("root --free 17K --min-age 1h", max_operations: 305, _ => {
+      is_waiting = io.list_names("root").size == 3
+      if is_waiting { make_file("root/mid/file", 1) }
+      is_waiting
+    })
 
-    if operation == max_operations { expect was_used != true }
     expect io.list_names("root") == if was_used == true { ["mid"] } else { ["new"] }
   })
 }
@@ -678,7 +681,7 @@ fn start_work_inside_tree() -> (io.Lock, Path)? {
 }
 
 test "a job that gets the lock from inside the tree, at any moment, keeps its work" with scenarios {
-  interrupt_each_operation(
+  interrupt_run_on_job(
     _ => start_work_inside_tree(),
     (job, result) => if job is some((_, work)) {
       expect io.exists(work) and result.stdout.lines()[0].contains("its lock is held")
@@ -702,7 +705,7 @@ fn break_lock_inside_tree() -> (io.Lock, Int)? {
 }
 
 test "a job that locks a new lock file, at any moment, loses one more file at most" with scenarios {
-  interrupt_each_operation(
+  interrupt_run_on_job(
     _ => break_lock_inside_tree(),
     (job, _) => if job is some((_, files)) { expect count_files_in_root() >= files - 1 },
   )
@@ -728,7 +731,7 @@ fn lock_inside_tree(is_flock: Bool, mode: system.Lock) -> (io.File, Int)? {
 test "any lock that a job gets, at any moment, stops the removal whatever the lock file's mode"
     with scenarios {
   (is_flock, mode) = (each(true, false), each(system.Lock.shared, :exclusive))
-  interrupt_each_operation(
+  interrupt_run_on_job(
     _ => lock_inside_tree(is_flock, mode),
     // One file may have been about to go.
     (job, result) => if job is some((_, files)) and files > 0 {
@@ -740,7 +743,7 @@ test "any lock that a job gets, at any moment, stops the removal whatever the lo
 }
 
 test "a new job that takes the tree's name, at any moment, keeps its tree" with scenarios {
-  interrupt_each_operation(
+  interrupt_run_on_job(
     _ => {
       if io.exists("root/job") { io.rename("root/job", "outside/old job") }
       io.make_folders("root/job")
@@ -770,20 +773,14 @@ test "a tree that's remade, at any moment after the survey, is skipped" with sce
     }
 
     set_disk_time(Clock.now())
-    operation = each(1..=max_operations)
-    (result, was_remade) = sim.pause_at_file_operation(
-      operation,
-      1m,
-      () => run_command("root --free 16K --min-age {min_age}"),
-      _ => {
-        if io.exists("root/a") or not io.exists("root/b") { return false }
-        io.remove_tree("root/b")
-        make_small_tree("b")
-        true
-      },
-    )
+    arguments = "root --free 16K --min-age {min_age}"
+    (result, was_remade) = run_interrupted(arguments, max_operations: 305, _ => {
+      if io.exists("root/a") or not io.exists("root/b") { return false }
+      io.remove_tree("root/b")
+      make_small_tree("b")
+      true
+    })
 
-    if operation == max_operations { expect was_remade != true }
     if was_remade == true {
       expect io.list_names("root") == ["b"] and io.list_names("root/b") == ["a.o"]
       expect removed_by(result) == ["a", "c"] and result.exit_code == 0
@@ -793,7 +790,7 @@ test "a tree that's remade, at any moment after the survey, is skipped" with sce
 }
 
 test "a tree that's made again is reported as unfinished" with scenarios {
-  interrupt_each_operation(
+  interrupt_run_on_job(
     _ => {
       is_being_removed = io.list_names("root").any(name => name.starts_with(".cleaning-"))
       io.make_folders("root/job")
@@ -807,7 +804,7 @@ test "a tree that's made again is reported as unfinished" with scenarios {
 }
 
 test "of two runs at once, only one works on the root" with scenarios {
-  interrupt_each_operation(
+  interrupt_run_on_job(
     _ => run_command("root --free 1G"),
     (second, first) => {
       expect [first, second].count(result => result.stdout.starts_with(`removed "job"`)) == 1
@@ -817,7 +814,7 @@ test "of two runs at once, only one works on the root" with scenarios {
 }
 
 test "a run that's killed leaves the job whole or gone, and the next finishes" with scenarios {
-  interrupt_each_operation(
+  interrupt_run_on_job(
     process => sim.kill(process),
     (_, _) => {
       if io.exists("root/job") { expect is_job_whole() }
@@ -1076,8 +1073,6 @@ test "once the disk can't be read, no more trees go" with scenarios {
   )
 }
 
-const max_operations_with_level = 430
-
 // Runs the cleaner with a level that two trees would meet, and calls `interrupt` before each of its
 // file operations in turn. `check` gets the trees that were still there then, and the result.
 fn interrupt_run_with_level(interrupt: concurrent fn(), check: fn([Text], CommandResult)) {
@@ -1085,18 +1080,11 @@ fn interrupt_run_with_level(interrupt: concurrent fn(), check: fn([Text], Comman
     10,
     _ => {},
     () => {
-      operation = each(1..=max_operations_with_level)
-      (result, trees) = sim.pause_at_file_operation(
-        operation,
-        1m,
-        () => run_command("root --keep-free 170K"),
-        _ => {
-          interrupt()
-          io.list_names("root")
-        },
-      )
+      (result, trees) = run_interrupted("root --keep-free 170K", max_operations: 430, _ => {
+        interrupt()
+        io.list_names("root")
+      })
 
-      if operation == max_operations_with_level { expect trees is none }
       if trees is some(names) { check(names, result) }
     },
   )
@@ -1319,8 +1307,6 @@ test "the history's own space counts for a level, but not in the total" with sce
   )
 }
 
-const max_operations_with_history = 280
-
 // Runs the cleaner with the history "log" on two trees, beside a private file that's outside the
 // root, and calls `interrupt` before each of its file operations in turn.
 fn interrupt_run_with_history(
@@ -1331,19 +1317,9 @@ fn interrupt_run_with_history(
   with_small_trees(["a", "b"], () => {
     io.save_private("secret", "x\n")
     prepare()
-    operation = each(1..=max_operations_with_history)
-    (result, was_interrupted) = sim.pause_at_file_operation(
-      operation,
-      1m,
-      () => run_command("root --free 16K --history log"),
-      process => {
-        interrupt(process)
-        true
-      },
-    )
-
-    if operation == max_operations_with_history { expect was_interrupted is none }
-    if was_interrupted is not none { check(result) }
+    (result, interruption) =
+      run_interrupted("root --free 16K --history log", max_operations: 280, interrupt)
+    if interruption is not none { check(result) }
   })
 }
 
