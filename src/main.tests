@@ -6,38 +6,30 @@ import system { Disk }
 import unix { DiskSpace, FileControl, FileInfo }
 import server/scenarios { CommandResult, main_host, run_command }
 import ./fixtures { make_file, set_modified }
-
-// Makes a job that takes this much space, with 4 KiB for its folder, and that was last used this
-// many days after 1970 began.
-fn make_job(name: Str, kib: Int, day: Int) {
-  io.make_folders("root/{name}")
-  make_file("root/{name}/file", (kib - 4) * 1024)
-  set_day(name, day)
+import ./runs/scenes {
+  as_root, hide_mount_in_old, hold_lock, last_line, leftover, lines, make_job, make_small_tree,
+  nothing_to_do, other_leftover, removed_by, removed_leftover, set_day, skipped_new, skipped_odd,
+  snapshot, with_odd_trees, with_small_trees, with_three_jobs,
 }
 
-fn set_day(name: Str, day: Int) {
-  for inner in io.list_names("root/{name}") {
-    set_modified("root/{name}/{inner}", Moment.epoch() + 24h * day)
-  }
+// Each of these installs the cleaner on a simulated machine, for the scene's `run_command`.
+pub fn with_cleaner(scene: fn()) { scenarios.run(main, autostart: false, scene) }
 
-  set_modified("root/{name}", Moment.epoch() + 24h * day)
+pub fn with_creation_times(scene: fn()) {
+  scenarios.run(main_with_creation_times, autostart: false, scene)
 }
 
-fn with_three_jobs(scene: fn()) {
-  scenarios.run(main, autostart: false, () => {
-    make_job("new", 64, 3)
-    make_job("old", 16, 1)
-    make_job("mid", 32, 2)
-    scene()
-  })
+fn main_with_creation_times() -> u8 {
+  with FileInfo = fixtures.CreationTimes {} { main() }
 }
 
-fn lines(each_line: [Str]) -> Text { each_line.join("\n") + "\n" }
+// See `fixtures.SmallDisk` for its figures.
+pub fn with_small_disk(odd_answers: [(Int, FileInfo.disk_space)], scene: fn()) {
+  scenarios.run(() => main_on_small_disk(odd_answers), autostart: false, scene)
+}
 
-fn hold_lock(path: Path) -> io.File {
-  file = io.open_to_write(path)
-  file.lock()
-  file
+fn main_on_small_disk(odd_answers: [(Int, FileInfo.disk_space)]) -> u8 {
+  with FileInfo = fixtures.SmallDisk { odd_answers: Map.of_pairs(odd_answers) } { main() }
 }
 
 test "a dry run lists the stalest trees that meet the goal" with scenarios {
@@ -82,7 +74,7 @@ test "trees that are locked, fresh or have a mount are skipped" with scenarios {
     main_host().edit_disk(disk => disk.mount("root/chroot/proc"))
     stdout = lines([
       `skipped "chroot": something is mounted in it`,
-      `skipped "new": it was used too recently`,
+      skipped_new,
       `skipped "old": its lock is held`,
       `would remove "mid": 32.0 KiB, last used 1970-01-03 00:00:00 UTC`,
       "would free 32.0 KiB (32768 bytes) of the 40.0 KiB asked for, which is 8.0 KiB short",
@@ -96,7 +88,7 @@ test "trees that are locked, fresh or have a mount are skipped" with scenarios {
 test "--min-age keeps a tree for just that long, by the newest thing in it" with scenarios {
   (age, is_kept) = each((0s, true), (1h, true), (2h - 1s, true), (2h, false), (9000h, false))
   newest = each("", "/a", "/a/b", "/a/b/file")
-  scenarios.run(main, autostart: false, () => {
+  with_cleaner(() => {
     io.make_folders("root/job/a/b")
     make_file("root/job/a/b/file", 1)
     for inner in ["", "/a", "/a/b", "/a/b/file"] {
@@ -125,14 +117,7 @@ test "a tree that can't be read or finished exits with 3, unless too little was 
   (size, exit_code) = each(("17K", 3), ("1G", 1))
   (shut, report) = each(("old", `skipped "old": can't read it`), ("old/shut", `unfinished "old"`))
   with_three_jobs(() => {
-    // The survey can't see a mount that's in a folder which it can't read. The mount needs a file,
-    // since the fake disk lets an empty one be removed, which Linux doesn't.
-    io.make_folders("root/old/shut/mount")
-    make_file("root/old/shut/mount/file", 1)
-    main_host().edit_disk(disk => disk.mount("root/old/shut/mount"))
-    set_day("old", 1)
-    file_details.chmod(system.any_path("root/{shut}"), 0)
-
+    hide_mount_in_old(unreadable: system.any_path("root/{shut}"))
     result = run_command("root --free {size}")
     expect result.exit_code == exit_code and result.stdout.starts_with(report)
     expect not io.exists("root/mid")
@@ -326,35 +311,24 @@ test "a run that can't start exits with 2" with scenarios {
 
 test "what an earlier run left goes first, however fresh it looks" with scenarios {
   with_three_jobs(() => {
-    io.make_folders("root/.cleaning-0123456789abcdef")
+    io.make_folders("root/{leftover}")
     result = run_command("root --free 1 --min-age 1h")
-    expect result.stdout.lines()[0]
-      == `removed ".cleaning-0123456789abcdef": 4.0 KiB, left by an earlier run`
+    expect result.stdout.lines()[0] == "removed \"{leftover}\": 4.0 KiB, left by an earlier run"
     expect io.list_names("root") == ["mid", "new", "old"]
   })
 }
 
-// With 4 KiB for each folder, and one block for the file.
-fn make_small_tree(name: Str) {
-  io.make_folders("root/{name}")
-  make_file("root/{name}/a.o", 4096)
-}
-
-const leftover = ".cleaning-0123456789abcdef"
-
 test "--min-age keeps a new tree in every run, and a new leftover in none" with scenarios {
   (flag, remove, free) = each(("", "removed", "freed"), ("-n", "would remove", "would free"))
-  scenarios.run(main, autostart: false, () => {
-    make_small_tree("new")
-    too_fresh = `skipped "new": it was used too recently`
+  with_small_trees(["new"], () => {
     shortfall = "{free} 0 B (0 bytes) of the 1.0 MiB asked for, which is 1.0 MiB short"
-    nothing_freed = CommandResult { exit_code: 1, stdout: lines([too_fresh, shortfall]) }
+    nothing_freed = CommandResult { exit_code: 1, stdout: lines([skipped_new, shortfall]) }
     expect run_command("root --free 1M --min-age 1h {flag}") == nothing_freed
 
     make_small_tree(leftover)
     stdout = lines([
-      too_fresh,
-      "{remove} \"{leftover}\": 8.0 KiB, left by an earlier run",
+      skipped_new,
+      removed_leftover(leftover, remove),
       "{free} 8.0 KiB (8192 bytes) of the 8.0 KiB asked for",
     ])
 
@@ -366,13 +340,10 @@ test "--min-age keeps a new tree in every run, and a new leftover in none" with 
 }
 
 test "a lock that can't be checked is trouble, though a leftover meets the goal" with scenarios {
-  scenarios.run(main, autostart: false, () => {
-    make_small_tree(leftover)
-    io.make_folders("root/odd/.lock")
-    make_file("root/odd/.lock/pid", 2)
+  with_odd_trees([leftover], () => {
     stdout = lines([
-      `skipped "odd": its lock file isn't a regular file`,
-      "removed \"{leftover}\": 8.0 KiB, left by an earlier run",
+      skipped_odd,
+      removed_leftover(leftover),
       "freed 8.0 KiB (8192 bytes) of the 8.0 KiB asked for",
     ])
 
@@ -380,37 +351,23 @@ test "a lock that can't be checked is trouble, though a leftover meets the goal"
   })
 }
 
-// A leftover, a fresh tree and one whose lock can't be checked.
-fn with_odd_trees(scene: fn()) {
-  scenarios.run(main, autostart: false, () => {
-    for name in [leftover, "new"] { make_small_tree(name) }
-    io.make_folders("root/odd/.lock")
-    make_file("root/odd/.lock/pid", 2)
-    scene()
-  })
-}
-
 test "a disk that has the low end of every level is left alone" with scenarios {
-  with_odd_trees(() => {
+  with_odd_trees([leftover, "new"], () => {
     before = snapshot("root")
     expect run_command("root --keep-free 1K..1P --keep-inodes 0%..100% {each("", "-n")}")
-      == CommandResult { stdout: "nothing to do: the disk has enough room\n" }
+      == nothing_to_do
     expect snapshot("root") == before
   })
 }
 
 test "a level that can't be reached takes every tree that may go, and exits with 1" with scenarios {
-  with_odd_trees(() => {
-    skips = lines([
-      `skipped "new": it was used too recently`,
-      `skipped "odd": its lock file isn't a regular file`,
-    ])
-
+  with_odd_trees([leftover, "new"], () => {
+    skips = lines([skipped_new, skipped_odd])
     short_of_inodes = "scratch-cleaner: 1000 short of inodes"
     expect run_command("root --keep-free 1K --keep-inodes 100% --min-age 1h -n") == CommandResult {
       exit_code: 1,
       stdout: skips + lines([
-        "would remove \"{leftover}\": 8.0 KiB, left by an earlier run",
+        removed_leftover(leftover, "would remove"),
         "would free 8.0 KiB (8192 bytes), but the disk would still be short of inodes",
       ]),
       stderr: "scratch-cleaner: 998 short of inodes\n",
@@ -419,7 +376,7 @@ test "a level that can't be reached takes every tree that may go, and exits with
     expect run_command("root --keep-free 1P --keep-inodes 0%..100% --min-age 1h") == CommandResult {
       exit_code: 1,
       stdout: skips + lines([
-        "removed \"{leftover}\": 8.0 KiB, left by an earlier run",
+        removed_leftover(leftover),
         "freed 8.0 KiB (8192 bytes), but the disk is still short of space and inodes",
       ]),
       stderr: lines(["scratch-cleaner: 1.0 PiB short of space", short_of_inodes]),
@@ -473,7 +430,7 @@ fn interrupt_run_on_job<T: Owned>(
   top_mode: Int = 0o755,
   lock_mode: Int? = none,
 ) {
-  scenarios.run(main, autostart: false, () => {
+  with_cleaner(() => {
     for top in ["root/job", "outside"] {
       folder = io.Folder.open_or_create(system.any_path(top))
       folder.make_folders("a/b")
@@ -492,27 +449,6 @@ fn interrupt_run_on_job<T: Owned>(
     (result, interruption) =
       run_interrupted("root --free 1G {options}", max_operations: 305, interrupt)
     if interruption is some(value) { check(value, result) }
-  })
-}
-
-// Lets the test read and move anything. The cleaner has only an owner's rights.
-fn as_root<T: Owned>(f: fn() -> T fails io.Error) -> T {
-  main_host().edit_disk(disk => { disk.ignores_modes = true })
-  result = f()
-  main_host().edit_disk(disk => { disk.ignores_modes = false })
-  result
-}
-
-// The path and mode of a folder and of everything in it.
-fn snapshot(top: Path) -> List<Text> {
-  as_root(() => {
-    folder = io.Folder.open_to_read(top)
-    var found: List<Text> = ["{file_details.metadata_of(folder).mode}"]
-    for entry in folder.walk("", _ => true) {
-      found.push("{entry.name} {file_details.metadata_in(folder, entry.name)?.mode else -1}")
-    }
-
-    found
   })
 }
 
@@ -754,10 +690,6 @@ test "a new job that takes the tree's name, at any moment, keeps its tree" with 
   )
 }
 
-fn main_with_creation_times() -> u8 {
-  with FileInfo = fixtures.CreationTimes {} { main() }
-}
-
 // Sets the disk's clock, which dates what's made or changed from here on.
 fn set_disk_time(time: Moment) {
   main_host().edit_disk(disk => { disk.time = time.micros() * 1000 })
@@ -766,7 +698,7 @@ fn set_disk_time(time: Moment) {
 // Like ext4, the fake disk gives a new folder the number of one that has just gone.
 test "a tree that's remade, at any moment after the survey, is skipped" with scenarios {
   min_age = each("0s", "1h")
-  scenarios.run(main_with_creation_times, autostart: false, () => {
+  with_creation_times(() => {
     for day, name in ["a", "b", "c"] {
       set_disk_time(Moment.epoch() + 24h * day)
       make_small_tree(name)
@@ -894,7 +826,7 @@ test "the estimate and the removal match a simple model" (
   }
 
   space = model_space(files, chosen)
-  scenarios.run(main, autostart: false, () => {
+  with_cleaner(() => {
     _lock = make_model(files, days, locked)
     for flag in ["--dry-run", ""] {
       result = run_command("root --free {goal} {flag}")
@@ -907,10 +839,6 @@ test "the estimate and the removal match a simple model" (
   })
 }
 
-fn main_on_small_disk(odd_answers: [(Int, FileInfo.disk_space)]) -> u8 {
-  with FileInfo = fixtures.SmallDisk { odd_answers: Map.of_pairs(odd_answers) } { main() }
-}
-
 fn set_available(kib: Int) {
   main_host().edit_disk(disk => { disk.free_bytes = kib * 1024 })
 }
@@ -918,7 +846,7 @@ fn set_available(kib: Int) {
 // Makes the trees a, b and c, stalest first, on a disk that then has 150 KiB available. Each has a
 // file of this size, and whatever `fill` adds. Folders take no space on this disk.
 fn with_abc(kib: Int, fill: fn(Str), scene: fn(), odd_answers: [(Int, FileInfo.disk_space)] = []) {
-  scenarios.run(() => main_on_small_disk(odd_answers), autostart: false, () => {
+  with_small_disk(odd_answers, () => {
     for day, name in ["a", "b", "c"] {
       make_job(name, kib + 4, day)
       fill(name)
@@ -929,17 +857,6 @@ fn with_abc(kib: Int, fill: fn(Str), scene: fn(), odd_answers: [(Int, FileInfo.d
     scene()
   })
 }
-
-// The names of the trees that a run removed, or would remove.
-fn removed_by(result: CommandResult) -> List<Text> {
-  result.stdout.lines()
-    .filter(line => line.starts_with("removed ") or line.starts_with("would remove "))
-    .filter_map(line => line.split('"').get(1).map(name => "{name}"))
-}
-
-fn last_line(result: CommandResult) -> Str { result.stdout.lines().last() else "" }
-
-const nothing_to_do = CommandResult { stdout: "nothing to do: the disk has enough room\n" }
 
 test "trees go until the disk has the level, and then there's nothing to do" with scenarios {
   level = each("300K", "350K", "35%")
@@ -1139,7 +1056,7 @@ test "runs with levels match a simple model" (
   margins: Margins,
 ) with scenarios {
   (kib, inodes) = (margins.kib.sorted(), margins.inodes.sorted())
-  scenarios.run(() => main_on_small_disk([]), autostart: false, () => {
+  with_small_disk([], () => {
     _lock = make_model(files, days, locked)
     set_available(150)
     free = 10_000 - fixtures.count_inodes()
@@ -1169,18 +1086,7 @@ test "runs with levels match a simple model" (
   })
 }
 
-const other_leftover = ".cleaning-fedcba9876543210"
-const skipped_new = `skipped "new": it was used too recently`
 const history_complaint = "scratch-cleaner: can't write the history: "
-
-fn with_small_trees(names: [Str], scene: fn()) {
-  scenarios.run(main, autostart: false, () => {
-    for name in names { make_small_tree(name) }
-    scene()
-  })
-}
-
-fn removed_leftover(name: Str) -> Text { "removed \"{name}\": 8.0 KiB, left by an earlier run" }
 
 // What the history gets for these lines, in the first second of a test.
 fn dated(each_line: [Str]) -> Text {
@@ -1198,7 +1104,7 @@ test "only a real run's removals are added to the history" with scenarios {
     expect run_command("root --free 8K {options} -n") == CommandResult {
       stdout: lines([
         skipped_new,
-        "would remove \"{leftover}\": 8.0 KiB, left by an earlier run",
+        removed_leftover(leftover, "would remove"),
         "would free 8.0 KiB (8192 bytes) of the 8.0 KiB asked for",
       ]),
     }
@@ -1283,12 +1189,7 @@ test "later lines are still tried, as when the folder in the history's way has g
 
 test "an unfinished tree has its line in the history" with scenarios {
   with_three_jobs(() => {
-    io.make_folders("root/old/shut/mount")
-    make_file("root/old/shut/mount/file", 1)
-    main_host().edit_disk(disk => disk.mount("root/old/shut/mount"))
-    set_day("old", 1)
-    file_details.chmod("root/old/shut", 0)
-
+    hide_mount_in_old(unreadable: "root/old/shut")
     result = run_command("root --free 17K --history log")
     expect result.stdout.starts_with(`unfinished "old"`) and result.stderr == ""
     expect io.read_text("root/log") == dated(result.stdout.lines()[..2])
@@ -1442,7 +1343,7 @@ test "--lock-name can't be repeated, though other options can" with scenarios {
 }
 
 test "a root or a value that only looks like --lock-name isn't a repeat" with scenarios {
-  scenarios.run(main, autostart: false, () => {
+  with_cleaner(() => {
     io.make_folders("--lock-name")
     result = run_command("--free 0 --lock-name=--lock-name --history=--lock-name -- --lock-name")
     expect result == CommandResult { stdout: "freed 0 B (0 bytes) of the 0 B asked for\n" }
