@@ -6,6 +6,9 @@ import system { Disk }
 import unix { DiskSpace, FileControl, FileInfo }
 import server/scenarios { CommandResult, main_host, run_command }
 import ./fixtures { make_file, set_modified }
+import ./runs/interruptions {
+  count_files_in_root, interrupt_run_on_job, is_job_whole, run_interrupted,
+}
 import ./runs/scenes {
   as_root, hide_mount_in_old, hold_lock, last_line, leftover, lines, make_job, make_small_tree,
   nothing_to_do, other_leftover, removed_by, removed_leftover, set_day, skipped_new, skipped_odd,
@@ -401,163 +404,6 @@ test "a job whose name only looks like a leftover's is a tree like any other" wi
   })
 }
 
-// Runs the cleaner, and calls `interrupt` with its process before one of its file operations. The
-// test is repeated for each operation in turn, so `max_operations` has to be more than the run
-// makes. Also returns what `interrupt` did, or none if the run ended first.
-fn run_interrupted<T: Owned>(
-  arguments: Str,
-  max_operations: Int,
-  interrupt: concurrent fn(Int) -> T,
-) -> (CommandResult, T?) {
-  operation = each(1..=max_operations)
-  (result, interruption) = sim.pause_at_file_operation(
-    operation,
-    1m,
-    () => run_command(arguments),
-    process => interrupt(process),
-  )
-
-  if operation == max_operations { expect interruption is none }
-  (result, interruption)
-}
-
-// Runs the cleaner on one job, and calls `interrupt` before each of its file operations in turn.
-// `check` gets what that returned, once the cleaner has ended.
-fn interrupt_run_on_job<T: Owned>(
-  interrupt: concurrent fn(Int) -> T,
-  check: fn(T, CommandResult),
-  options: Str = "",
-  top_mode: Int = 0o755,
-  lock_mode: Int? = none,
-) {
-  with_cleaner(() => {
-    for top in ["root/job", "outside"] {
-      folder = io.Folder.open_or_create(system.any_path(top))
-      folder.make_folders("a/b")
-      for file in ["file", "a/file", "a/b/file"] { folder.save(file, "x") }
-      for (name, mode) in [("a/b", 0), ("a", 0o555)] {
-        file_details.set_metadata(folder, name, mode: mode)
-      }
-    }
-
-    if lock_mode is some(mode) {
-      make_file("root/job/.lock", 0)
-      file_details.chmod("root/job/.lock", mode)
-    }
-
-    file_details.chmod("root/job", top_mode)
-    (result, interruption) =
-      run_interrupted("root --free 1G {options}", max_operations: 305, interrupt)
-    if interruption is some(value) { check(value, result) }
-  })
-}
-
-fn is_job_whole() -> Bool {
-  as_root(
-    () => ["file", "a/file", "a/b/file"].all(file => io.exists(system.any_path("root/job/{file}")))
-  )
-}
-
-fn last_name(path: Str) -> Str { path.cut_last('/').1 else path }
-
-// Moves a folder whose name starts with `prefix` to `destination`, from wherever it is in the root
-// by now, and leaves a link to `target` in its place.
-fn swap_for_link(prefix: Str, destination: Path, target: Path) {
-  as_root(() => {
-    entries = io.walk("root", _ => true)
-    if entries.last_where(
-      entry => entry.stat.kind is :folder and last_name(entry.name).starts_with(prefix)
-    ) is some(victim) {
-      path = system.any_path("root/{victim.name}")
-      io.rename(path, destination)
-      file_details.make_symlink(target, path)
-    }
-  })
-}
-
-test "a link that takes any folder's place, at any moment, isn't followed" with scenarios {
-  victim = each("job", "a", "b", ".cleaning-")
-  interrupt_run_on_job(
-    _ => {
-      swap_for_link(victim, "root/aside", "/here/outside")
-      snapshot("outside")
-    },
-    (before, _) => { expect snapshot("outside") == before },
-  )
-}
-
-test "a link that takes a closed top's place, at any moment, changes no mode outside"
-    with scenarios {
-  is_symbolic = each(true, false)
-  interrupt_run_on_job(
-    _ => {
-      before = snapshot("outside")
-      if is_symbolic {
-        swap_for_link("job", "root/aside", "/here/outside")
-      } else {
-        for mode in [0o444, 0o744] { swap_for_hard_link(mode) }
-      }
-
-      before
-    },
-    (before, _) => { expect snapshot("outside") == before },
-    top_mode: 0o444,
-  )
-}
-
-// Plays a job that puts a hard link to an outside file in place of each folder that has this mode.
-// It has only an owner's rights, so it may be refused.
-fn swap_for_hard_link(mode: Int) {
-  for entry in reverse as_root(() => io.walk("root", _ => true)) {
-    path = system.any_path("root/{entry.name}")
-    if as_root(() => fixtures.mode_of(path)) != mode { continue }
-    {
-      io.rename(path, system.any_path("root/{entry.name} aside"))
-      file_details.make_hard_link("outside/file", path)
-    } catch io.Error { reason: :denied, .. } {}
-  }
-}
-
-test "a hard link that takes a folder's place, at any moment, keeps its mode" with scenarios {
-  mode = each(0, 0o555)
-  interrupt_run_on_job(
-    _ => {
-      before = snapshot("outside")
-      swap_for_hard_link(mode)
-      before
-    },
-    (before, _) => { expect snapshot("outside") == before },
-  )
-}
-
-test "a folder that a job moves out of the root, at any moment, loses nothing" with scenarios {
-  victim = each("job", "a", "b")
-  interrupt_run_on_job(
-    _ => {
-      swap_for_link(victim, "outside/moved", "/here/outside/moved")
-      snapshot("outside")
-    },
-    (before, _) => {
-      // The cleaner may have been about to make the lock file.
-      expect snapshot("outside").filter(line => not line.starts_with("moved/.lock "))
-        == before.filter(line => not line.starts_with("moved/.lock "))
-    },
-  )
-}
-
-test "a tree that's made read-only, at any moment, is removed all the same" with scenarios {
-  interrupt_run_on_job(
-    _ => as_root(() => {
-      for entry in io.walk("root", _ => true) {
-        file_details.chmod(system.any_path("root/{entry.name}"), 0o555)
-      }
-    }),
-    (_, result) => {
-      expect result.stdout.starts_with(`removed "job"`) and io.list_names("root") == []
-    },
-  )
-}
-
 test "a job that gets its lock, at any moment, keeps its tree" with scenarios {
   (name, options) = each((".lock", ""), ("busy", "--lock-name busy"))
   interrupt_run_on_job(
@@ -625,10 +471,6 @@ test "a job that gets the lock from inside the tree, at any moment, keeps its wo
   )
 }
 
-fn count_files_in_root() -> Int {
-  as_root(() => io.walk("root", _ => true)).count(entry => last_name(entry.name) == "file")
-}
-
 // Plays a job that's inside the tree, and deletes the lock file to lock a new one. If it gets the
 // lock, it returns that and how many files the tree then had.
 fn break_lock_inside_tree() -> (io.Lock, Int)? {
@@ -675,84 +517,6 @@ test "any lock that a job gets, at any moment, stops the removal whatever the lo
       expect result.stdout.lines()[0].contains("its lock is held")
     },
     lock_mode: each(0o644, 0o444),
-  )
-}
-
-test "a new job that takes the tree's name, at any moment, keeps its tree" with scenarios {
-  interrupt_run_on_job(
-    _ => {
-      if io.exists("root/job") { io.rename("root/job", "outside/old job") }
-      io.make_folders("root/job")
-      make_file("root/job/new work", 1)
-      io.lock("root/job/.lock")
-    },
-    (_, _) => { expect io.exists("root/job/new work") },
-  )
-}
-
-// Sets the disk's clock, which dates what's made or changed from here on.
-fn set_disk_time(time: Moment) {
-  main_host().edit_disk(disk => { disk.time = time.micros() * 1000 })
-}
-
-// Like ext4, the fake disk gives a new folder the number of one that has just gone.
-test "a tree that's remade, at any moment after the survey, is skipped" with scenarios {
-  min_age = each("0s", "1h")
-  with_creation_times(() => {
-    for day, name in ["a", "b", "c"] {
-      set_disk_time(Moment.epoch() + 24h * day)
-      make_small_tree(name)
-    }
-
-    set_disk_time(Clock.now())
-    arguments = "root --free 16K --min-age {min_age}"
-    (result, was_remade) = run_interrupted(arguments, max_operations: 305, _ => {
-      if io.exists("root/a") or not io.exists("root/b") { return false }
-      io.remove_tree("root/b")
-      make_small_tree("b")
-      true
-    })
-
-    if was_remade == true {
-      expect io.list_names("root") == ["b"] and io.list_names("root/b") == ["a.o"]
-      expect removed_by(result) == ["a", "c"] and result.exit_code == 0
-      expect result.stdout.lines()[1] == `skipped "b": it was moved or replaced during this run`
-    }
-  })
-}
-
-test "a tree that's made again is reported as unfinished" with scenarios {
-  interrupt_run_on_job(
-    _ => {
-      is_being_removed = io.list_names("root").any(name => name.starts_with(".cleaning-"))
-      io.make_folders("root/job")
-      is_being_removed
-    },
-    (was_being_removed, result) => if was_being_removed {
-      expect result.stdout.starts_with(`unfinished "job"`)
-        and result.stdout.contains("made it again")
-    },
-  )
-}
-
-test "of two runs at once, only one works on the root" with scenarios {
-  interrupt_run_on_job(
-    _ => run_command("root --free 1G"),
-    (second, first) => {
-      expect [first, second].count(result => result.stdout.starts_with(`removed "job"`)) == 1
-      expect io.list_names("root") == []
-    },
-  )
-}
-
-test "a run that's killed leaves the job whole or gone, and the next finishes" with scenarios {
-  interrupt_run_on_job(
-    process => sim.kill(process),
-    (_, _) => {
-      if io.exists("root/job") { expect is_job_whole() }
-      expect run_command("root --free 1G").exit_code == 1
-      expect io.list_names("root") == []
-    },
   )
 }
 
