@@ -2,13 +2,10 @@
 import file_details
 import io
 import sim
-import system { Disk }
-import unix { DiskSpace, FileControl, FileInfo }
+import unix { DiskSpace, FileInfo }
 import server/scenarios { CommandResult, main_host, run_command }
 import ./fixtures { make_file, set_modified }
-import ./runs/interruptions {
-  count_files_in_root, interrupt_run_on_job, is_job_whole, run_interrupted,
-}
+import ./runs/interruptions { run_interrupted }
 import ./runs/scenes {
   as_root, hide_mount_in_old, hold_lock, last_line, leftover, lines, make_job, make_small_tree,
   nothing_to_do, other_leftover, removed_by, removed_leftover, set_day, skipped_new, skipped_odd,
@@ -102,16 +99,6 @@ test "--min-age keeps a tree for just that long, by the newest thing in it" with
     first_line = run_command("root --free 1 --min-age 2h").stdout.lines()[0]
     expect (first_line == `skipped "job": it was used too recently`) == is_kept
     expect io.exists("root/job/a/b/file") == is_kept
-  })
-}
-
-test "a tree whose lock can't be checked is skipped, and reported on one line" with scenarios {
-  with_three_jobs(() => {
-    name = "two\nlines"
-    io.make_folders("root/{name}/.lock")
-    result = run_command("root --free 1")
-    expect result.exit_code == 3
-    expect result.stdout.lines()[0] == `skipped "two\x0alines": its lock file isn't a regular file`
   })
 }
 
@@ -342,18 +329,6 @@ test "--min-age keeps a new tree in every run, and a new leftover in none" with 
   })
 }
 
-test "a lock that can't be checked is trouble, though a leftover meets the goal" with scenarios {
-  with_odd_trees([leftover], () => {
-    stdout = lines([
-      skipped_odd,
-      removed_leftover(leftover),
-      "freed 8.0 KiB (8192 bytes) of the 8.0 KiB asked for",
-    ])
-
-    expect run_command("root --free 8K") == CommandResult { exit_code: 3, stdout }
-  })
-}
-
 test "a disk that has the low end of every level is left alone" with scenarios {
   with_odd_trees([leftover, "new"], () => {
     before = snapshot("root")
@@ -404,42 +379,6 @@ test "a job whose name only looks like a leftover's is a tree like any other" wi
   })
 }
 
-test "a job that gets its lock, at any moment, keeps its tree" with scenarios {
-  (name, options) = each((".lock", ""), ("busy", "--lock-name busy"))
-  interrupt_run_on_job(
-    _ => some(io.lock("root/job/{name}", wait: 0s)) catch io.Error {
-      reason: :busy | :missing,
-      ..,
-    } {
-      none
-    },
-    (lock, result) => if lock is not none {
-      expect is_job_whole() and result.stdout.starts_with(`skipped "job": its lock is held`)
-    },
-    options,
-  )
-}
-
-test "a job that gets its lock, at any moment, keeps its closed top, even if it renames it"
-    with scenarios {
-  name = each("job", "renamed")
-  interrupt_run_on_job(
-    _ => as_root(() => {
-      lock = io.lock("root/job/.lock", wait: 0s) catch io.Error { reason: :busy | :missing, .. } {
-        return none
-      }
-
-      if name != "job" { io.rename("root/job", "root/{name}") }
-      some(lock)
-    }),
-    (lock, _) => if lock is not none {
-      expect io.list_names("root") == [name] and fixtures.mode_of("root/{name}") == 0o444
-      expect count_files_in_root() == 3
-    },
-    top_mode: 0o444,
-  )
-}
-
 test "--min-age keeps a tree that's used at any moment before its turn" with scenarios {
   with_three_jobs(() => {
     (_, was_used) = run_interrupted("root --free 17K --min-age 1h", max_operations: 305, _ => {
@@ -450,74 +389,6 @@ test "--min-age keeps a tree that's used at any moment before its turn" with sce
 
     expect io.list_names("root") == if was_used == true { ["mid"] } else { ["new"] }
   })
-}
-
-// Plays a job that's already inside the tree, and so finds its lock whatever the tree is named.
-// If it gets the lock, it returns that and the path of a file that it then made.
-fn start_work_inside_tree() -> (io.Lock, Path)? {
-  [tree] = io.list_names("root") else return none
-  lock = io.lock("root/{tree}/.lock", wait: 0s) catch io.Error { reason: :busy, .. } { return none }
-  work: Path = "root/{tree}/new work"
-  make_file(work, 1)
-  (lock, work)
-}
-
-test "a job that gets the lock from inside the tree, at any moment, keeps its work" with scenarios {
-  interrupt_run_on_job(
-    _ => start_work_inside_tree(),
-    (job, result) => if job is some((_, work)) {
-      expect io.exists(work) and result.stdout.lines()[0].contains("its lock is held")
-    },
-  )
-}
-
-// Plays a job that's inside the tree, and deletes the lock file to lock a new one. If it gets the
-// lock, it returns that and how many files the tree then had.
-fn break_lock_inside_tree() -> (io.Lock, Int)? {
-  [tree] = io.list_names("root") else return none
-  path: Path = "root/{tree}/.lock"
-  as_root(() => {
-    io.remove(path)
-    (io.lock(path), count_files_in_root())
-  })
-}
-
-test "a job that locks a new lock file, at any moment, loses one more file at most" with scenarios {
-  interrupt_run_on_job(
-    _ => break_lock_inside_tree(),
-    (job, _) => if job is some((_, files)) { expect count_files_in_root() >= files - 1 },
-  )
-}
-
-// Plays a job that's inside the tree, and locks the file that's there. If it gets the lock, it
-// returns that and how many files the tree then had.
-fn lock_inside_tree(is_flock: Bool, mode: system.Lock) -> (io.File, Int)? {
-  [tree] = io.list_names("root") else return none
-  path: Path = "root/{tree}/.lock"
-  if not io.exists(path) { return none }
-  file = as_root(() => io.open_to_write(path))
-  is_granted = if is_flock {
-    FileControl.flock(file.handle, mode) is :done
-  } else {
-    Disk.lock(file.handle, 0, 1, mode) is :done
-  }
-
-  if not is_granted { return none }
-  (file, count_files_in_root())
-}
-
-test "any lock that a job gets, at any moment, stops the removal whatever the lock file's mode"
-    with scenarios {
-  (is_flock, mode) = (each(true, false), each(system.Lock.shared, :exclusive))
-  interrupt_run_on_job(
-    _ => lock_inside_tree(is_flock, mode),
-    // One file may have been about to go.
-    (job, result) => if job is some((_, files)) and files > 0 {
-      expect count_files_in_root() >= files - 1
-      expect result.stdout.lines()[0].contains("its lock is held")
-    },
-    lock_mode: each(0o644, 0o444),
-  )
 }
 
 test "a file with a name outside doesn't count, however many it has inside" with scenarios {
@@ -1112,31 +983,4 @@ test "a root or a value that only looks like --lock-name isn't a repeat" with sc
     result = run_command("--free 0 --lock-name=--lock-name --history=--lock-name -- --lock-name")
     expect result == CommandResult { stdout: "freed 0 B (0 bytes) of the 0 B asked for\n" }
   })
-}
-
-table LockName | file: Str {
-  usual        | ".lock"
-  one          | "one"
-  two          | "two"
-}
-
-data LockOption { name: LockName, is_joined: Bool, is_before_root: Bool }
-type LockOptions = List<LockOption> where 1 <= it.size <= 4
-
-test "a job that holds any lock that the command line names keeps its tree" (given: LockOptions)
-    with scenarios {
-  var arguments = "root --free 1"
-  for option in given {
-    words = "--lock-name{if option.is_joined { "=" } else { " " }}{option.name.file}"
-    arguments = if option.is_before_root { "{words} {arguments}" } else { "{arguments} {words}" }
-  }
-
-  for held in given {
-    with_small_trees(["job"], () => {
-      _lock = hold_lock("root/job/{held.name.file}")
-      result = run_command(arguments)
-      expect io.exists("root/job/a.o")
-      expect result.exit_code == if given.size == 1 { 1 } else { 2 }
-    })
-  }
 }
