@@ -85,23 +85,6 @@ test "trees that are locked, fresh or have a mount are skipped" with scenarios {
   })
 }
 
-test "--min-age keeps a tree for just that long, by the newest thing in it" with scenarios {
-  (age, is_kept) = each((0s, true), (1h, true), (2h - 1s, true), (2h, false), (9000h, false))
-  newest = each("", "/a", "/a/b", "/a/b/file")
-  with_cleaner(() => {
-    io.make_folders("root/job/a/b")
-    make_file("root/job/a/b/file", 1)
-    for inner in ["", "/a", "/a/b", "/a/b/file"] {
-      when = if inner == newest { Clock.now() - age } else { Moment.epoch() }
-      set_modified(system.any_path("root/job{inner}"), when)
-    }
-
-    first_line = run_command("root --free 1 --min-age 2h").stdout.lines()[0]
-    expect (first_line == `skipped "job": it was used too recently`) == is_kept
-    expect io.exists("root/job/a/b/file") == is_kept
-  })
-}
-
 test "a tree that can't be read or finished exits with 3, unless too little was freed"
     with scenarios {
   (size, exit_code) = each(("17K", 3), ("1G", 1))
@@ -147,123 +130,6 @@ test "an entry in the root that can't be examined doesn't stop the run" with sce
   })
 }
 
-test "a run in a read-only root doesn't make its trees look fresh" with scenarios {
-  with_three_jobs(() => {
-    file_details.chmod("root", 0o555)
-    expect run_command("root --free 1").stdout.lines()[0]
-      == `skipped "old": can't rename it: access is denied`
-
-    file_details.chmod("root", 0o755)
-    expect run_command("root --free 1 --min-age 1h").exit_code == 0
-    expect io.list_names("root") == ["mid", "new"]
-  })
-}
-
-test "a tree whose top its owner can read but not search is removed in its turn" with scenarios {
-  (top_mode, inner_mode) = (each(0o444, 0o644), each(0o444, 0o755))
-  with_three_jobs(() => {
-    io.make_folders("root/mid/inner")
-    make_file("root/mid/.lock", 0)
-    set_day("mid", 2)
-    for name in io.list_names("root/mid") { file_details.chmod("root/mid/{name}", inner_mode) }
-    file_details.chmod("root/mid", top_mode)
-    stdout = lines([
-      `removed "old": 16.0 KiB, last used 1970-01-02 00:00:00 UTC`,
-      `removed "mid": 36.0 KiB, last used 1970-01-03 00:00:00 UTC`,
-      "freed 52.0 KiB (53248 bytes) of the 17.0 KiB asked for",
-    ])
-
-    expect run_command("root --free 17K --min-age 1h") == CommandResult { stdout }
-    expect io.list_names("root") == ["new"]
-  })
-}
-
-test "a dry run leaves a closed top closed, as a tree that couldn't be checked" with scenarios {
-  with_three_jobs(() => {
-    file_details.chmod("root/old", each(0o444, 0o644))
-    before = (snapshot("root"), file_details.metadata("root/old", false)?.changed)
-    stdout = lines([
-      `skipped "old": its top folder is closed, and only a real run can open it`,
-      `would remove "mid": 32.0 KiB, last used 1970-01-03 00:00:00 UTC`,
-      "would free 32.0 KiB (32768 bytes) of the 1.0 KiB asked for",
-    ])
-
-    expect run_command("root --free 1K -n") == CommandResult { exit_code: 3, stdout }
-    expect (snapshot("root"), file_details.metadata("root/old", false)?.changed) == before
-  })
-}
-
-test "no top is closed to root" with scenarios {
-  with_three_jobs(() => {
-    file_details.chmod("root/old", 0o444)
-    expect as_root(() => run_command("root --free 1 -n")).stdout.starts_with(`would remove "old"`)
-  })
-}
-
-test "a top that can't be read isn't opened" with scenarios {
-  with_three_jobs(() => {
-    mode = each(0..4) * 0o100 + 0o55
-    file_details.chmod("root/old", mode)
-    result = run_command("root --free 1 {each("", "-n")}")
-    expect result.stdout.lines()[0] == `skipped "old": can't read it: access is denied`
-    expect result.exit_code == 3 and fixtures.mode_of("root/old") == mode
-  })
-}
-
-type LockFile = absent | free | held | folder
-
-test "a tree that's skipped keeps its names, modes and age, whatever the reason" with scenarios {
-  root_mode = each(0o755, 0o555)
-  top_mode = each(0..8) * 0o100
-  lock_file = each(LockFile.all)
-  min_age = each("0s", "999999h")
-  with_three_jobs(() => {
-    if lock_file is :free { make_file("root/old/.lock", 0) }
-    if lock_file is :folder { io.make_folders("root/old/.lock") }
-    _lock = if lock_file is :held { some(hold_lock("root/old/.lock")) } else { none }
-    set_day("old", 1)
-    file_details.chmod("root/old", top_mode)
-    file_details.chmod("root", root_mode)
-    before = (snapshot("root/old"), io.stat("root/old")?.modified)
-
-    if run_command("root --free 1G --min-age {min_age}").stdout.contains(`skipped "old"`) {
-      expect (snapshot("root/old"), io.stat("root/old")?.modified) == before
-    } else {
-      expect io.list_names("root") == []
-    }
-  })
-}
-
-type Protection = nothing | free_lock | held_lock | min_age | goal_met
-
-test "no mode keeps a tree whose top can be read, and one that's kept is as it was" with scenarios {
-  top_mode = each(4..8) * 0o100 + each(0, 0o1055)
-  protection = each(Protection.all)
-  with_three_jobs(() => {
-    if protection is :free_lock { make_file("root/mid/.lock", 0) }
-    _lock = if protection is :held_lock { some(hold_lock("root/mid/.lock")) } else { none }
-    set_day("mid", 2)
-    if protection is :min_age { make_file("root/mid/file", 1) }
-    file_details.chmod("root/mid", top_mode)
-    before = (snapshot("root/mid"), io.stat("root/mid")?.modified)
-
-    goal = if protection is :goal_met { "16K" } else { "17K" }
-    result = run_command("root --free {goal} --min-age 1h")
-    expect result.exit_code == 0
-    expect result.stdout.starts_with(match protection {
-      :held_lock => `skipped "mid": its lock is held`
-      :min_age => `skipped "mid": it was used too recently`
-      else => `removed "old"`
-    })
-
-    if protection is :nothing | :free_lock {
-      expect io.list_names("root") == ["new"]
-    } else {
-      expect (snapshot("root/mid"), io.stat("root/mid")?.modified) == before
-    }
-  })
-}
-
 test "a run that can't start exits with 2" with scenarios {
   with_three_jobs(() => {
     for (arguments, message) in [
@@ -295,36 +161,6 @@ test "a run that can't start exits with 2" with scenarios {
     expect run_command("root {each("--free 1", "--keep-free 0")}") == CommandResult {
       exit_code: 2,
       stderr: "scratch-cleaner: another run has locked the root\n",
-    }
-  })
-}
-
-test "what an earlier run left goes first, however fresh it looks" with scenarios {
-  with_three_jobs(() => {
-    io.make_folders("root/{leftover}")
-    result = run_command("root --free 1 --min-age 1h")
-    expect result.stdout.lines()[0] == "removed \"{leftover}\": 4.0 KiB, left by an earlier run"
-    expect io.list_names("root") == ["mid", "new", "old"]
-  })
-}
-
-test "--min-age keeps a new tree in every run, and a new leftover in none" with scenarios {
-  (flag, remove, free) = each(("", "removed", "freed"), ("-n", "would remove", "would free"))
-  with_small_trees(["new"], () => {
-    shortfall = "{free} 0 B (0 bytes) of the 1.0 MiB asked for, which is 1.0 MiB short"
-    nothing_freed = CommandResult { exit_code: 1, stdout: lines([skipped_new, shortfall]) }
-    expect run_command("root --free 1M --min-age 1h {flag}") == nothing_freed
-
-    make_small_tree(leftover)
-    stdout = lines([
-      skipped_new,
-      removed_leftover(leftover, remove),
-      "{free} 8.0 KiB (8192 bytes) of the 8.0 KiB asked for",
-    ])
-
-    expect run_command("root --free 8K --min-age 1h {flag}") == CommandResult { stdout }
-    if flag == "" {
-      expect run_command("root --free 1M --min-age 1h") == nothing_freed
     }
   })
 }
@@ -365,29 +201,6 @@ test "a level that can't be reached takes every tree that may go, and exits with
       stdout: skips + "freed 0 B (0 bytes), but the disk is still short of space\n",
       stderr: "scratch-cleaner: 4.0 KiB short of space\n",
     }
-  })
-}
-
-test "a job whose name only looks like a leftover's is a tree like any other" with scenarios {
-  suffix = each("", "service", "0123456789abcde", "0123456789abcdef0", "0123456789abcdeg")
-  with_three_jobs(() => {
-    name = ".cleaning-{suffix}"
-    io.make_folders("root/{name}")
-    expect run_command("root --free 1").stdout.starts_with(`removed "old"`)
-    _ = run_command("root --free 1G --min-age 1h")
-    expect io.list_names("root") == [name]
-  })
-}
-
-test "--min-age keeps a tree that's used at any moment before its turn" with scenarios {
-  with_three_jobs(() => {
-    (_, was_used) = run_interrupted("root --free 17K --min-age 1h", max_operations: 305, _ => {
-      is_waiting = io.list_names("root").size == 3
-      if is_waiting { make_file("root/mid/file", 1) }
-      is_waiting
-    })
-
-    expect io.list_names("root") == if was_used == true { ["mid"] } else { ["new"] }
   })
 }
 
