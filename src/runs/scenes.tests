@@ -1,10 +1,10 @@
 // Helpers for the tests in this folder, which run the real main on a simulated machine.
 import file_details
 import io
-import sim
+import unix { FileInfo }
 import server/scenarios { CommandResult, main_host, run_command }
 import ../fixtures { make_file, set_modified }
-import ../main { with_cleaner }
+import ../main { with_cleaner, with_small_disk }
 
 // Making trees
 
@@ -77,6 +77,30 @@ pub fn with_odd_trees(names: [Str], scene: fn()) {
   })
 }
 
+pub fn set_available(kib: Int) {
+  main_host().edit_disk(disk => { disk.free_bytes = kib * 1024 })
+}
+
+// Makes the trees a, b and c, stalest first, on a disk that then has 150 KiB available. Each has a
+// file of this size, and whatever `fill` adds. Folders take no space on this disk.
+pub fn with_abc(
+  kib: Int,
+  fill: fn(Str),
+  scene: fn(),
+  odd_answers: [(Int, FileInfo.disk_space)] = [],
+) {
+  with_small_disk(odd_answers, () => {
+    for day, name in ["a", "b", "c"] {
+      make_job(name, kib + 4, day)
+      fill(name)
+      set_day(name, day)
+    }
+
+    set_available(150)
+    scene()
+  })
+}
+
 // Looking at the disk
 
 // Lets the test read and move anything. The cleaner has only an owner's rights.
@@ -120,4 +144,9 @@ pub fn removed_by(result: CommandResult) -> List<Text> {
   result.stdout.lines()
     .filter(line => line.starts_with("removed ") or line.starts_with("would remove "))
     .filter_map(line => line.split('"').get(1).map(name => "{name}"))
+}
+
+// What the history gets for these lines, in the first second of a test.
+pub fn dated(each_line: [Str]) -> Text {
+  each_line.map(line => "2027-03-01 09:00:00 {line}\n").join("")
 }
