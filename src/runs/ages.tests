@@ -7,7 +7,7 @@ import ../fixtures { make_file, set_modified }
 import ../main { with_cleaner }
 import ./interruptions { run_interrupted }
 import ./scenes {
-  leftover, lines, make_small_tree, removed_leftover, skipped_new, with_small_trees,
+  leftover, lines, make_small_tree, removed_leftover, skipped_new, snapshot, with_small_trees,
   with_three_jobs,
 }
 
@@ -90,5 +90,25 @@ test "a job whose name only looks like a leftover's is a tree like any other" wi
     expect run_command("root --free 1").stdout.starts_with(`removed "old"`)
     _ = run_command("root --free 1G --min-age 1h")
     expect io.list_names("root") == [name]
+  })
+}
+
+test "only the leftover goes from among fresh trees, loose files and lost+found" with scenarios {
+  with_small_trees([leftover, ".cleaning-0123456789ABCDEF", "two\nlines", "lost+found"], () => {
+    make_file("root/loose.txt", 2)
+    skips = lines([
+      `skipped ".cleaning-0123456789ABCDEF": it was used too recently`,
+      `skipped "two\x0alines": it was used too recently`,
+    ])
+
+    before = snapshot("root")
+    expect run_command("root --free 0 --min-age 1h")
+      == CommandResult { stdout: skips + "freed 0 B (0 bytes) of the 0 B asked for\n" }
+    expect snapshot("root") == before
+
+    total = "freed 8.0 KiB (8192 bytes) of the 20.0 KiB asked for, which is 12.0 KiB short"
+    expect run_command("root --free 20K --min-age 1h")
+      == CommandResult { exit_code: 1, stdout: skips + lines([removed_leftover(leftover), total]) }
+    expect snapshot("root") == before.filter(line => not line.starts_with(leftover))
   })
 }

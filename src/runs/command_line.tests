@@ -23,6 +23,7 @@ test "a run that can't start exits with 2" with scenarios {
       ("root --keep-inodes 1 --free 8K", "--free can't be used with --keep-free or --keep-inodes"),
       ("root --keep-free 101%", "--keep-free has to be a level"),
       ("root --keep-free 1P --keep-inodes 1K", "--keep-inodes has to be a level"),
+      ("root --keep-free 1G...5G", "--keep-free has to be a level"),
       ("root --keep-free 20%..10%", "--keep-free has a range that runs backwards"),
       ("root --keep-inodes 1000..100%", "--keep-inodes has a percentage at only one end"),
       ("/ --keep-free 0", "the root can't be /"),

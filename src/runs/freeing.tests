@@ -3,9 +3,10 @@ import file_details
 import io
 import system
 import server/scenarios { CommandResult, main_host, run_command }
-import ../fixtures { make_file }
+import ../fixtures { make_chain, make_file }
+import ../main { with_cleaner }
 import ./scenes {
-  hide_mount_in_old, hold_lock, lines, set_day, skipped_new, snapshot, with_three_jobs,
+  hide_mount_in_old, hold_lock, leftover, lines, set_day, skipped_new, snapshot, with_three_jobs,
 }
 
 test "a dry run lists the stalest trees that meet the goal" with scenarios {
@@ -31,6 +32,23 @@ test "a real run removes the stalest trees, and stops at the goal" with scenario
 
     expect run_command("root --free 48K") == CommandResult { stdout }
     expect io.list_names("root") == ["new"] and io.list_names("root/new") == ["file"]
+  })
+}
+
+test "a deep tree goes whole for a goal that's a fraction of its size" with scenarios {
+  with_cleaner(() => {
+    make_chain("root/{leftover}", 70, _ => {})
+    make_file(system.any_path("root/{leftover}/{"d/".repeat(70)}a.o"), 4096)
+    for (flag, remove, free) in [("-n", "would remove", "would free"), ("", "removed", "freed")] {
+      stdout = lines([
+        "{remove} \"{leftover}\": 288.0 KiB, left by an earlier run",
+        "{free} 288.0 KiB (294912 bytes) of the 1.5 KiB asked for",
+      ])
+
+      expect run_command("root --free 1.5K {flag}") == CommandResult { stdout }
+    }
+
+    expect io.list_names("root") == []
   })
 }
 

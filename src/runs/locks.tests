@@ -4,6 +4,7 @@ import system { Disk }
 import unix { FileControl }
 import server/scenarios { CommandResult, run_command }
 import ../fixtures { make_file }
+import ../main { with_cleaner }
 import ./interruptions { count_files_in_root, interrupt_run_on_job, is_job_whole }
 import ./scenes {
   as_root, hold_lock, leftover, lines, removed_leftover, skipped_odd, with_odd_trees,
@@ -29,6 +30,24 @@ test "a lock that can't be checked is trouble, though a leftover meets the goal"
     ])
 
     expect run_command("root --free 8K") == CommandResult { exit_code: 3, stdout }
+  })
+}
+
+test "with --lock-name, only that name has to be a regular file" with scenarios {
+  with_cleaner(() => {
+    for folder in ["{leftover}/.lock", "odd/busy"] {
+      io.make_folders(system.any_path("root/{folder}"))
+      make_file(system.any_path("root/{folder}/pid"), 4096)
+    }
+
+    stdout = lines([
+      skipped_odd,
+      "removed \"{leftover}\": 12.0 KiB, left by an earlier run",
+      "freed 12.0 KiB (12288 bytes) of the 12.0 KiB asked for",
+    ])
+
+    expect run_command("root --free 12K --lock-name busy") == CommandResult { exit_code: 3, stdout }
+    expect io.list_names("root") == ["odd"]
   })
 }
 
