@@ -7,7 +7,8 @@ import ./history { History }
 import ./plan { Amount, Tree }
 import ./removal { Removal }
 import ./report
-import ./survey { Policy, Skip }
+import ./skips { Skip }
+import ./survey { Policy }
 
 // `has_trouble` means that some tree, or the history, needs the operator's attention.
 pub data Summary { bytes: Size = 0, has_trouble: Bool = false, standing: Standing = :met }

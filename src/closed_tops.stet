@@ -4,7 +4,7 @@ import unix { Metadata, Process }
 import ./custody { Custody }
 import ./folders { Folder }
 import ./plan { Identity }
-import ./survey { Skip }
+import ./skips { Skip }
 
 const set_group_id = 0o2000
 
@@ -35,12 +35,9 @@ pub fn open(root: Folder, name: [u8], top: Identity, lock_name: [u8]) -> Custody
 
   claim (succeeds and result is not none) == Custody.open_top returned _
 
-  held = Custody.open(root, name, top) catch reason { fail Skip.of(reason) }
+  held = Custody.open(root, name, top) catch reason { fail Skip.of(:reading, reason) }
   if not is_closed(held.top(), lock_name) { return none }
-  held.open_top() catch reason {
-    fail if reason is :changed { Skip.replaced } else { Skip.unknown_lock(reason) }
-  }
-
+  held.open_top() catch reason { fail Skip.of(:opening_top, reason) }
   held
 }
 
@@ -49,7 +46,5 @@ pub fn close(take opened: Custody?) {
   claim if opened is not none { Custody.close_top called }
 
   var held = opened else return
-  held.close_top() catch reason {
-    fail if reason is :changed { Skip.replaced } else { Skip.left_open(reason) }
-  }
+  held.close_top() catch reason { fail Skip.of(:closing_top, reason) }
 }

@@ -8,7 +8,7 @@ import ./folders { Folder }
 import ./locks
 import ./measure
 import ./plan { Tree }
-import ./survey { Skip }
+import ./skips { Skip }
 
 // The pause before each further attempt at a tree, which gives a dying process time to exit.
 const retry_pauses = [50ms, 100ms, 200ms, 400ms]
@@ -122,7 +122,7 @@ fn outcome_at(root: Folder, name: [u8]) -> Outcome {
 
 // Locks the tree and takes it away from its name. Fails with a Skip.
 fn begin(root: Folder, tree: Tree, lock_name: [u8], budget: Allowance) -> Sweep {
-  opened = Custody.open(root, tree.name, tree.top) catch reason { fail Skip.of(reason) }
+  opened = Custody.open(root, tree.name, tree.top) catch reason { fail Skip.of(:reading, reason) }
 
   // Locking may make a file, and a tree that then couldn't be renamed would be left looking fresh.
   if FileControl.check_write_access_in(root.handle, "", false) is :failed(reason) {
@@ -132,8 +132,7 @@ fn begin(root: Folder, tree: Tree, lock_name: [u8], budget: Allowance) -> Sweep 
   var sweep = Sweep { custody: opened, lock_name, budget }
   sweep.hold_lock()
   sweep.custody.rename_top() catch reason {
-    if reason is :changed | :missing { fail Skip.replaced }
-    if not calls_for_work_in_place(reason) { fail Skip.immovable(reason) }
+    if not calls_for_work_in_place(reason) { fail Skip.of(:renaming, reason) }
   }
 
   // A read-only top has to be writable before the first attempt can give it a lock file.

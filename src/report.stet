@@ -5,7 +5,7 @@ import time
 import ./goals { Goal, Standing }
 import ./plan { Amount, Tree }
 import ./removal { Obstacle }
-import ./survey { Skip }
+import ./skips { Skip }
 
 pub fn skipped(name: [u8], why: Skip) -> Text { "skipped {quoted(name)}: {explain_skip(why)}" }
 

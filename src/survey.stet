@@ -1,5 +1,4 @@
 // Finds the trees in the root that may be removed, and measures them.
-import system { FsError }
 import ./allowance { usual_new_names }
 import ./closed_tops
 import ./custody
@@ -7,34 +6,10 @@ import ./folders { Folder }
 import ./locks
 import ./measure
 import ./plan { Tree }
+import ./skips { Skip }
 
 // What protects a tree from removal.
 pub data Policy { lock_name: List<u8>, min_age: Duration, may_open_tops: Bool = false }
-
-// Why a tree is left alone.
-pub type Skip =
-  | locked
-  | too_fresh
-  | has_mount
-  | replaced
-  | closed
-  | left_open(FsError)
-  | unknown_lock(FsError)
-  | unreadable(FsError)
-  | immovable(FsError)
-
-// Whether the operator has to look into it.
-pub fn Skip.is_trouble(self) -> Bool {
-  self is :closed | :left_open(_) | :unknown_lock(_) | :unreadable(_) | :immovable(_)
-}
-
-pub fn Skip.of(reason: FsError) -> Skip {
-  match reason {
-    :cross_device => :has_mount
-    :changed => :replaced
-    else => :unreadable(reason)
-  }
-}
 
 pub data Skipped { name: List<u8>, why: Skip }
 
@@ -95,7 +70,7 @@ pub fn inspect(root: Folder, name: [u8], policy: Policy) -> Tree {
   // A top that it opens is closed again, whatever it finds there.
   claim after closed_tops.open returned some(_) { closed_tops.close called }
 
-  top = root.open(name) catch reason { fail Skip.of(reason) }
+  top = root.open(name) catch reason { fail Skip.of(:reading, reason) }
   if not closed_tops.is_closed(top, policy.lock_name) { return look_inside(name, top, policy) }
   if not policy.may_open_tops { fail Skip.closed }
 
@@ -113,7 +88,7 @@ fn look_inside(name: [u8], take top: Folder, policy: Policy) -> Tree {
   // The lock is released at once, so that measuring doesn't hold up a job.
   if is_locked(top, policy.lock_name) { fail Skip.locked }
 
-  var tree = measure.tree(name, top) catch reason { fail Skip.of(reason) }
+  var tree = measure.tree(name, top) catch reason { fail Skip.of(:reading, reason) }
   tree.is_leftover = custody.is_private_name(name)
   if not tree.is_leftover and is_too_fresh(tree, policy.min_age, Clock.now()) {
     fail Skip.too_fresh
