@@ -170,14 +170,11 @@ fn check_and_remove(
     // Measuring can take minutes, in which others may have made room.
     goal.stop_unless_short(root, freed)
 
-    opened = closed_tops.open(root, tree.name, tree.top, policy.lock_name)
-    done = removal.remove(root, tree, policy.lock_name)
-    if done.outcome is :skipped(why) {
-      closed_tops.close(opened)
-      fail why
-    }
-
-    done
+    closed_tops.while_open(root, tree.name, tree.top, policy.lock_name, :removal, () => {
+      done = removal.remove(root, tree, policy.lock_name)
+      if done.outcome is :skipped(why) { fail why }
+      done
+    })
   } catch Skip(why) {
     // The reason may be about a newer folder, or come from the tree's being deleted meanwhile.
     is_replaced = why is not :left_open(_) and has_gone(root, surveyed)

@@ -25,8 +25,31 @@ fn can_keep_mode(details: Metadata) -> Bool {
     or (Process.groups() is :ok(groups) and groups.has(details.group))
 }
 
+// Why a top is opened. A :removal that doesn't fail has taken the tree away from its job.
+pub type Purpose = look | removal
+
+// Runs `work` with the top open if it's closed, and closes it again if the tree is kept. Fails with
+// a Skip, and one from closing the top replaces the work's own.
+pub fn while_open<T: Owned>(
+  root: Folder,
+  name: [u8],
+  top: Identity,
+  lock_name: [u8],
+  purpose: Purpose,
+  work: fn() -> T fails Skip,
+) -> T {
+  opened = open(root, name, top, lock_name)
+  answer = work() catch why {
+    close(opened)
+    fail why
+  }
+
+  if purpose is :look { close(opened) }
+  answer
+}
+
 // Returns none, and changes nothing, unless the top is closed. Fails with a Skip.
-pub fn open(root: Folder, name: [u8], top: Identity, lock_name: [u8]) -> Custody? {
+fn open(root: Folder, name: [u8], top: Identity, lock_name: [u8]) -> Custody? {
   claim before Custody.open_top(held) {
     held.top().identity() == top
       and (held.top().details.mode & 0o500) == 0o400
@@ -42,7 +65,7 @@ pub fn open(root: Folder, name: [u8], top: Identity, lock_name: [u8]) -> Custody
 }
 
 // Undoes `open`. Fails with a Skip.
-pub fn close(take opened: Custody?) {
+fn close(take opened: Custody?) {
   claim if opened is not none { Custody.close_top called }
 
   var held = opened else return

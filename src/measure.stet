@@ -11,12 +11,12 @@ type Names = List<List<u8>>
 // Fails with :cross_device if something is mounted in the tree.
 pub fn tree(
   name: [u8],
-  take top: Folder,
+  top: Folder,
   new_folders: Size = usual_new_folders,
   new_names: Size = usual_new_names,
 ) -> Tree {
-  claim if succeeds { result.top == (old top).identity() }
-  claim if succeeds and (old top).created is some(created) { created <= result.last_used }
+  claim if succeeds { result.top == top.identity() }
+  claim if succeeds and top.created is some(created) { created <= result.last_used }
 
   var budget = Allowance.new(Clock.now(), new_folders, new_names)
 

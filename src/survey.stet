@@ -74,17 +74,12 @@ pub fn inspect(root: Folder, name: [u8], policy: Policy) -> Tree {
   if not closed_tops.is_closed(top, policy.lock_name) { return look_inside(name, top, policy) }
   if not policy.may_open_tops { fail Skip.closed }
 
-  opened = closed_tops.open(root, name, top.identity(), policy.lock_name)
-  tree = look_inside(name, top, policy) catch why {
-    closed_tops.close(opened)
-    fail why
-  }
-
-  closed_tops.close(opened)
-  tree
+  closed_tops.while_open(root, name, top.identity(), policy.lock_name, :look, () => {
+    look_inside(name, top, policy)
+  })
 }
 
-fn look_inside(name: [u8], take top: Folder, policy: Policy) -> Tree {
+fn look_inside(name: [u8], top: Folder, policy: Policy) -> Tree {
   // The lock is released at once, so that measuring doesn't hold up a job.
   if is_locked(top, policy.lock_name) { fail Skip.locked }
 

@@ -17,14 +17,16 @@ const other_descriptors = 8
 const least_capacity = 3
 
 type Step { name: List<u8>, identity: Identity }
-type OpenLevel { depth: Size, folder: Folder }
+
+// `folder` is none at depth 0, since the top belongs to the trail's caller.
+type OpenLevel { depth: Size, folder: Folder? }
 
 // `steps` lead from the top to the current folder. `open` is in order of depth, and starts with the
 // top.
-pub type Trail { steps: List<Step>, open: List<OpenLevel>, capacity: Int }
+pub type Trail { top: read Folder, steps: List<Step>, open: List<OpenLevel>, capacity: Int }
 
-pub fn Trail.new(take top: Folder) -> Trail {
-  Trail { steps: [], open: [OpenLevel { depth: 0, folder: top }], capacity: first_capacity() }
+pub fn Trail.new(top: Folder) -> Trail {
+  Trail { top, steps: [], open: [OpenLevel { depth: 0, folder: none }], capacity: first_capacity() }
 }
 
 // This can't know of descriptors that were inherited, so `open_next` lowers it if they run out.
@@ -34,7 +36,7 @@ fn first_capacity() -> Int {
 }
 
 // The folder that was just entered. After `leave`, it may be one above the current folder.
-pub fn Trail.deepest_open(self) -> read Folder { @open[@open.size - 1].folder }
+pub fn Trail.deepest_open(self) -> read Folder { @open[@open.size - 1].folder else @top }
 
 // Goes down into a folder in the current one. After a failure, the current folder is the same as
 // before. Fails with :changed if that is no longer where it was found.

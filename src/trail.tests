@@ -6,17 +6,22 @@ import ./fixtures { make_chain, open_folder }
 
 with Fs, Disk, FileInfo, FileControl = FakeDisk.new(), Process = FakeProcess.new()
 
-// Returns a trail at the bottom of a chain that has a folder named "side" at each level.
-fn trail_at_depth(depth: Int) -> Trail {
+// Makes a chain that has a folder named "side" at each level, and returns its top.
+fn make_top(depth: Int) -> Folder {
   make_chain("root", depth, folder => folder.make_folders("side", durable: false))
-  var trail = Trail.new(open_folder("root"))
+  open_folder("root")
+}
+
+fn trail_at_depth(top: Folder, depth: Int) -> Trail {
+  var trail = Trail.new(top)
   for _ in 0..depth { trail.enter("d") }
   trail
 }
 
 test "coming back up a deep tree takes few descriptors and few opens" {
   depth = 300
-  var trail = trail_at_depth(depth)
+  top = make_top(depth)
+  var trail = trail_at_depth(top, depth)
   opens_before = Disk.open.calls.size
   for _ in 0..depth {
     trail.enter("side")
@@ -30,26 +35,30 @@ test "coming back up a deep tree takes few descriptors and few opens" {
 
 test "the trail stays under the limit on open files" {
   Process.limits[:files] = (12, 12)
-  var trail = trail_at_depth(20)
+  top = make_top(20)
+  var trail = trail_at_depth(top, 20)
   trail.enter("side")
   expect Fs.open_count() == 4
 }
 
 test "the trail closes folders when the system runs out of descriptors" {
-  var trail = trail_at_depth(10)
+  top = make_top(10)
+  var trail = trail_at_depth(top, 10)
   for _ in 0..3 { Disk.open.answer_next(:failed(:too_many)) }
   trail.enter("side")
   expect Fs.open_count() == 9
 }
 
 test "it gives up when there's nothing left to close" {
-  var trail = trail_at_depth(1)
+  top = make_top(1)
+  var trail = trail_at_depth(top, 1)
   Disk.open.answer_next(:failed(:too_many))
   expect trail.enter("side") fails :too_many
 }
 
 test "a closed folder isn't reopened through a link, or if another has its name" {
-  var trail = trail_at_depth(100)
+  top = make_top(100)
+  var trail = trail_at_depth(top, 100)
   for _ in 0..99 { trail.leave() }
   expect trail.open.size == 1
 
