@@ -139,8 +139,7 @@ spec fn bytes_freed() -> Int {
   check_and_remove.calls.sum(call => call.result?.bytes else 0)
 }
 
-// The survey may be minutes old by a tree's turn, and a job may have used the tree since. Fails
-// with a Standing if the run is to end without this tree.
+// One tree's turn. Fails with a Standing if the run is to end without this tree.
 fn check_and_remove(
   root: Folder,
   surveyed: Tree,
@@ -164,28 +163,23 @@ fn check_and_remove(
   }
 
   {
-    tree = survey.inspect(root, surveyed.name, policy)
-    if tree.top != surveyed.top { fail Skip.replaced }
+    tree = survey.inspect_again(root, surveyed, policy)
 
     // Measuring can take minutes, in which others may have made room.
     goal.stop_unless_short(root, freed)
-
-    closed_tops.while_open(root, tree.name, tree.top, policy.lock_name, :removal, () => {
-      done = removal.remove(root, tree, policy.lock_name)
-      if done.outcome is :skipped(why) { fail why }
-      done
-    })
+    open_and_remove(root, tree, policy.lock_name)
   } catch Skip(why) {
-    // The reason may be about a newer folder, or come from the tree's being deleted meanwhile.
-    is_replaced = why is not :left_open(_) and has_gone(root, surveyed)
-    Removal { outcome: :skipped(if is_replaced { :replaced } else { why }) }
+    Removal { outcome: :skipped(survey.reason_to_report(root, surveyed, why)) }
   }
 }
 
-// Whether the tree's name is known to lead to another folder by now, or to none.
-fn has_gone(root: Folder, tree: Tree) -> Bool {
-  top = root.open(tree.name) catch reason { return reason is :changed }
-  top.identity() != tree.top
+// Fails with a Skip if the tree is left as it was.
+fn open_and_remove(root: Folder, tree: Tree, lock_name: [u8]) -> Removal {
+  closed_tops.while_open(root, tree.name, tree.top, lock_name, :removal, () => {
+    done = removal.remove(root, tree, lock_name)
+    if done.outcome is :skipped(why) { fail why }
+    done
+  })
 }
 
 fn Summary.record(edit self, root: Folder, tree: Tree, done: Removal, edit log: History?) {

@@ -55,8 +55,28 @@ fn is_tree(root: Folder, name: [u8]) -> Bool {
   details?.kind == :folder
 }
 
+// The survey may be minutes old by a tree's turn, and a job may have used or replaced the tree
+// since. Fails with a Skip.
+pub fn inspect_again(root: Folder, surveyed: Tree, policy: Policy) -> Tree {
+  tree = inspect(root, surveyed.name, policy)
+  if tree.top != surveyed.top { fail Skip.replaced }
+  tree
+}
+
+// If a surveyed tree has gone by the time that it's skipped, `why` may be about a newer folder, or
+// come from the tree's being deleted. But a top that was left open always needs the operator.
+pub fn reason_to_report(root: Folder, surveyed: Tree, why: Skip) -> Skip {
+  if why is not :left_open(_) and has_gone(root, surveyed) { :replaced } else { why }
+}
+
+// Whether the tree's name is known to lead to another folder by now, or to none.
+fn has_gone(root: Folder, tree: Tree) -> Bool {
+  top = root.open(tree.name) catch reason { return reason is :changed }
+  top.identity() != tree.top
+}
+
 // Fails with a Skip if the tree is to be left alone.
-pub fn inspect(root: Folder, name: [u8], policy: Policy) -> Tree {
+fn inspect(root: Folder, name: [u8], policy: Policy) -> Tree {
   claim if succeeds { result.is_leftover == could_be_leftover(name) }
   claim if succeeds { has_served_min_age(result, policy.min_age) }
 
