@@ -9,6 +9,7 @@ import ./locks
 import ./measure
 import ./plan { Tree }
 import ./skips { Skip }
+import ./tally { Tally }
 
 // The pause before each further attempt at a tree, which gives a dying process time to exit.
 const retry_pauses = [50ms, 100ms, 200ms, 400ms]
@@ -37,9 +38,8 @@ type Sweep {
   lock: OpenFile? = none,
   budget: Allowance,
   hoisted: List<List<u8>> = [],
-  bytes: Size = 0,
+  tally: Tally,
   first_failure: Obstacle? = none,
-  has_retried: Bool = false,
 }
 
 pub fn remove(
@@ -84,30 +84,16 @@ pub fn remove(
   sweep.attempt_with_retries() catch obstacle {
     left_as = sweep.custody.top_name()
     rest = some(measure.tree(left_as, root.open(left_as), new_folders, new_names)) catch _ { none }
-    bytes = sweep.unfinished_bytes(obstacle, tree, rest)
+    bytes = if obstacle is :refilling {
+      sweep.tally.freed_while_refilling(tree, rest)
+    } else {
+      sweep.tally.freed(tree, rest)
+    }
+
     return Removal { outcome: :unfinished(obstacle, left_as), bytes }
   }
 
-  Removal { outcome: outcome_at(root, tree.name), bytes: sweep.net_bytes(tree, 0) }
-}
-
-// `rest` is what's left of the tree, if that could be measured. A tree that keeps refilling may
-// have grown by any amount where it wasn't seen.
-fn Sweep.unfinished_bytes(self, obstacle: Obstacle, measured: Tree, rest: Tree?) -> Size {
-  is_certain = is_all_measured(measured) and rest is some(left) and is_all_measured(left)
-  if obstacle is :refilling and not is_certain { return 0 }
-  @net_bytes(measured, rest.map(tree => plan.space_in(tree)) else 0)
-}
-
-fn is_all_measured(tree: Tree) -> Bool { not tree.is_partly_measured and not tree.has_missed_names }
-
-// Each retry removes what has been written since the attempt before, which gives back nothing that
-// the disk was short of. So a tree that needed one counts for no more than it has shrunk by.
-fn Sweep.net_bytes(self, measured: Tree, left: Size) -> Size {
-  claim result <= @bytes
-
-  if not @has_retried or measured.is_partly_measured { return @bytes }
-  (plan.space_in(measured) - left).clamp(0, @bytes)
+  Removal { outcome: outcome_at(root, tree.name), bytes: sweep.tally.freed(tree, rest: none) }
 }
 
 // A process that writes by full paths may have made the tree again. That could as well be a new job
@@ -129,7 +115,7 @@ fn begin(root: Folder, tree: Tree, lock_name: [u8], budget: Allowance) -> Sweep 
     fail Skip.immovable(reason)
   }
 
-  var sweep = Sweep { custody: opened, lock_name, budget }
+  var sweep = Sweep { custody: opened, lock_name, budget, tally: Tally() }
   sweep.hold_lock()
   sweep.custody.rename_top() catch reason {
     if not calls_for_work_in_place(reason) { fail Skip.of(:renaming, reason) }
@@ -210,7 +196,7 @@ fn Sweep.attempt_with_retries(edit self) {
 
   for pause in retry_pauses {
     @attempt() catch :refilling | :stuck(_, _) {
-      @has_retried = true
+      @tally.note_retry()
       _ = tasks.sleep(pause)
       continue
     }
@@ -259,7 +245,7 @@ fn Sweep.remove_top_if_empty(edit self) -> Bool {
   if @has_lock() { @clear(@lock_name) }
   @stop_if_job_has_lock()
   @custody.remove_top()
-  @bytes += folders.space_of(@custody.top().details)
+  @tally.add_removed(@custody.top().details)
   true
 }
 
@@ -316,14 +302,14 @@ fn Sweep.remove_and_count(edit self, name: [u8], details: Metadata) {
   }
 
   // Space is only counted once the system has confirmed the removal.
-  claim @bytes
-    == old @bytes
+  claim @tally.removed_bytes
+    == old @tally.removed_bytes
       + if FileControl.remove_in returned :done { folders.space_freed_by(details) } else { 0 }
 
   if @has_new_lock_file() { fail FsError.changed }
   @stop_if_job_has_lock()
   @custody.remove(name)
-  if not folders.has_other_names(details) { @bytes += folders.space_of(details) }
+  @tally.add_removed(details)
 }
 
 // Keeps the first failure that isn't just a sign that another process is changing the tree.
