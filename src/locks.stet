@@ -49,8 +49,13 @@ pub fn try_lock(top: Folder, name: [u8]) -> Attempt {
   if not take_flock(file) or not take_fcntl_lock(file, mode) { return :held_elsewhere }
 
   // If the file was replaced after it was opened, a job may hold the new one.
-  if not top.has(name, folders.key_of(folders.details_of(file))) { return :held_elsewhere }
+  if not is_lock_file(top, name, file) { return :held_elsewhere }
   :taken(file)
+}
+
+// Whether this open file is still the one that a job would get by the lock's name.
+pub fn is_lock_file(top: Folder, name: [u8], file: OpenFile) -> Bool {
+  top.has(name, folders.key_of(folders.details_of(file)))
 }
 
 // Takes an exclusive flock on a file or a folder. Returns false if someone else has one.

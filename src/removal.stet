@@ -1,10 +1,12 @@
-// Removes one tree while holding its lock, and counts the space that comes back.
-import system { FsError, OpenFile }
+// Removes one tree, by sweeping through it until it's gone. A LockGuard watches its job's lock
+// meanwhile, and a Tally counts the space that comes back.
+import system { FsError }
 import tasks
 import unix { FileControl, FileInfo, Metadata }
 import ./allowance { Allowance, usual_new_folders, usual_new_names }
 import ./custody { Custody }
 import ./folders { Folder }
+import ./lock_guard { LockGuard }
 import ./locks
 import ./measure
 import ./plan { Tree }
@@ -34,8 +36,7 @@ pub data Removal { outcome: Outcome, bytes: Size = 0 }
 // `hoisted` has the folders that have been moved into the top, and are still to be emptied.
 type Sweep {
   custody: Custody,
-  lock_name: [u8],
-  lock: OpenFile? = none,
+  guard: LockGuard,
   budget: Allowance,
   hoisted: List<List<u8>> = [],
   tally: Tally,
@@ -49,10 +50,10 @@ pub fn remove(
   new_folders: Size = usual_new_folders,
   new_names: Size = usual_new_names,
 ) -> Removal {
-  claim before FileControl.remove_in(_, _) { last Sweep.hold_lock returned _ }
-  claim before FileControl.remove_folder_in(_, _) { last Sweep.hold_lock returned _ }
-  claim before FileControl.rename_new_in(_, _, _, _) { last Sweep.hold_lock returned _ }
-  claim before FileControl.chmod_in(_, _, _) { last Sweep.hold_lock returned _ }
+  claim before FileControl.remove_in(_, _) { last LockGuard.take_own_lock returned _ }
+  claim before FileControl.remove_folder_in(_, _) { last LockGuard.take_own_lock returned _ }
+  claim before FileControl.rename_new_in(_, _, _, _) { last LockGuard.take_own_lock returned _ }
+  claim before FileControl.chmod_in(_, _, _) { last LockGuard.take_own_lock returned _ }
   claim if result.outcome is :removed { FileControl.remove_folder_in returned :done }
   claim if result.outcome is :removed {
     FileInfo.stat(root.handle.entry(tree.name), false) returned :failed(:missing)
@@ -63,7 +64,7 @@ pub fn remove(
   }
 
   // It only works on the folder that was measured, and not on a later one with the same number.
-  claim before Sweep.hold_lock(_) {
+  claim before LockGuard.take_own_lock(_, _) {
     any Custody.open(_, _, _) returned held { held.top().identity() == tree.top }
   }
 
@@ -115,14 +116,14 @@ fn begin(root: Folder, tree: Tree, lock_name: [u8], budget: Allowance) -> Sweep 
     fail Skip.immovable(reason)
   }
 
-  var sweep = Sweep { custody: opened, lock_name, budget, tally: Tally() }
-  sweep.hold_lock()
+  var sweep = Sweep { custody: opened, guard: LockGuard(lock_name), budget, tally: Tally() }
+  sweep.guard.take_own_lock(sweep.custody)
   sweep.custody.rename_top() catch reason {
     if not calls_for_work_in_place(reason) { fail Skip.of(:renaming, reason) }
   }
 
   // A read-only top has to be writable before the first attempt can give it a lock file.
-  if sweep.lock is none { sweep.custody.make_writable() }
+  if sweep.guard.own_lock is none { sweep.custody.make_writable() }
   sweep
 }
 
@@ -130,65 +131,6 @@ fn begin(root: Folder, tree: Tree, lock_name: [u8], budget: Allowance) -> Sweep 
 // can't leave a folder that has its own quota. The checks before each change work without it.
 fn calls_for_work_in_place(rename_failure: FsError) -> Bool {
   rename_failure is :full | :cross_device | :unsupported
-}
-
-// Makes sure that no job holds the tree's lock, or fails with a Skip. A missing lock file is
-// created, or a job could make and lock one unseen. That can't be done on a full disk or in a
-// read-only folder, so there each removal looks out for one.
-fn Sweep.hold_lock(edit self) {
-  claim if succeeds {
-    (old @lock is not none and Sweep.has_lock returned true)
-      or (locks.try_lock returned :taken(_) and @lock is not none)
-      or locks.try_lock returned :no_lock_file
-  }
-
-  {
-    if @has_lock() { return }
-    if @custody.top().examine(@lock_name) is none {
-      @custody.create(@lock_name) catch :exists | :full | :denied | :changed {}
-    }
-
-    @lock = match locks.try_lock(@custody.top(), @lock_name) {
-      :taken(file) => file
-      :no_lock_file => none
-      :held_elsewhere => fail Skip.locked
-    }
-  } catch FsError(reason) {
-    fail Skip.unknown_lock(reason)
-  }
-}
-
-fn Sweep.has_lock(self) -> Bool {
-  // The file that's locked is still the one that a job would open.
-  claim if succeeds and result {
-    @lock is some(file)
-      and any FileInfo.stat_of(examined) returned :ok(details) {
-        examined.id() == file.id()
-          and @custody.top().was_seen_to_have(@lock_name, folders.key_of(details))
-      }
-  }
-
-  @lock is some(file) and @custody.top().has(@lock_name, folders.key_of(folders.details_of(file)))
-}
-
-// The removal itself makes room on a full disk, so a job may soon make the lock file that the
-// cleaner couldn't. A job may also replace the one that the cleaner holds. The next attempt finds
-// out whether the new one is locked.
-fn Sweep.has_new_lock_file(self) -> Bool {
-  not @has_lock() and @custody.top().examine(@lock_name) is not none
-}
-
-// The cleaner's lock doesn't always keep a job out. Fails with an Obstacle.
-fn Sweep.stop_if_job_has_lock(self) {
-  claim if succeeds and @lock is some(file) { locks.was_seen_alone(file) }
-
-  if @lock is some(file) {
-    is_held = locks.has_other_holder(file) catch reason {
-      fail Obstacle.lock(:unknown_lock(reason))
-    }
-
-    if is_held { fail Obstacle.lock(:locked) }
-  }
 }
 
 fn Sweep.attempt_with_retries(edit self) {
@@ -210,15 +152,21 @@ fn Sweep.attempt_with_retries(edit self) {
 // Goes through the tree once. Fails with an Obstacle unless the tree is then gone.
 fn Sweep.attempt(edit self) {
   // The last attempt may have removed the lock file, so each has to look at the lock for itself.
-  claim before FileControl.remove_in(_, _) { last Sweep.hold_lock returned _ }
-  claim before FileControl.remove_folder_in(_, _) { last Sweep.hold_lock returned _ }
-  claim before FileControl.rename_new_in(_, _, _, _) { last Sweep.hold_lock returned _ }
-  claim before FileControl.chmod_in(_, _, _) { last Sweep.hold_lock returned _ }
+  claim before FileControl.remove_in(_, _) { last LockGuard.take_own_lock returned _ }
+  claim before FileControl.remove_folder_in(_, _) { last LockGuard.take_own_lock returned _ }
+  claim before FileControl.rename_new_in(_, _, _, _) { last LockGuard.take_own_lock returned _ }
+  claim before FileControl.chmod_in(_, _, _) { last LockGuard.take_own_lock returned _ }
 
   @first_failure = none
   @budget.renew()
-  @hold_lock() catch why { fail Obstacle.lock(why) }
-  @stop_if_job_has_lock()
+  is_gone = @lock_and_sweep() catch Skip(why) { fail Obstacle.lock(why) }
+  if not is_gone { fail @first_failure else Obstacle.refilling }
+}
+
+// Returns whether the tree has gone. Fails with a Skip for a job's lock, or with Obstacle.moved.
+fn Sweep.lock_and_sweep(edit self) -> Bool {
+  @guard.take_own_lock(@custody)
+  @guard.fail_if_job_has_fcntl_lock()
   @custody.make_writable()
   {
     for name in @names_in_top() { @clear(name) }
@@ -227,23 +175,22 @@ fn Sweep.attempt(edit self) {
     }
 
     if not @custody.is_in_place() { fail Obstacle.moved }
-    if @remove_top_if_empty() { return }
+    @remove_top_if_empty()
   } catch FsError(reason) {
     @note(copy @custody.top_name(), reason)
+    false
   }
-
-  fail @first_failure else Obstacle.refilling
 }
 
 // Leaves out the lock file, which has to go last.
 fn Sweep.names_in_top(self) -> List<List<u8>> {
-  @custody.top().list(@budget.new_names).names.filter(name => name != @lock_name)
+  @custody.top().list(@budget.new_names).names.filter(name => name != @guard.name)
 }
 
 fn Sweep.remove_top_if_empty(edit self) -> Bool {
   if not @names_in_top().is_empty() { return false }
-  if @has_lock() { @clear(@lock_name) }
-  @stop_if_job_has_lock()
+  if @guard.is_own_lock_current(@custody.top()) { @clear(@guard.name) }
+  @guard.fail_if_job_has_fcntl_lock()
   @custody.remove_top()
   @tally.add_removed(@custody.top().details)
   true
@@ -289,16 +236,16 @@ fn Sweep.names_here(edit self, folder_name: [u8]) -> List<List<u8>> {
   listing.names
 }
 
+// An entry that the guard holds back is left for the next attempt.
 fn Sweep.remove_and_count(edit self, name: [u8], details: Metadata) {
   claim before FileControl.remove_in(_, _) {
-    Sweep.has_lock returned true
-      or FileInfo.stat((old @custody).top().handle.entry(old @lock_name), _) returned :failed(
-        :missing
-      )
+    top = (old @custody).top().handle
+    any LockGuard.is_own_lock_current(_, checked) returned true { checked.handle.id() == top.id() }
+      or FileInfo.stat(top.entry(old @guard.name), _) returned :failed(:missing)
   }
 
   claim before FileControl.remove_in(_, _) {
-    if old @lock is some(file) { locks.was_seen_alone(file) }
+    if old @guard.own_lock is some(file) { locks.was_seen_alone(file) }
   }
 
   // Space is only counted once the system has confirmed the removal.
@@ -306,8 +253,7 @@ fn Sweep.remove_and_count(edit self, name: [u8], details: Metadata) {
     == old @tally.removed_bytes
       + if FileControl.remove_in returned :done { folders.space_freed_by(details) } else { 0 }
 
-  if @has_new_lock_file() { fail FsError.changed }
-  @stop_if_job_has_lock()
+  if not @guard.allows_removal(@custody.top()) { return }
   @custody.remove(name)
   @tally.add_removed(details)
 }
