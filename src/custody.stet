@@ -11,6 +11,7 @@
 import codec
 import system { Disk, FsError, OpenFile }
 import unix { FileControl, FileInfo, Metadata }
+import ./ages
 import ./allowance { usual_new_names }
 import ./folders { Folder }
 import ./plan { Identity }
@@ -131,12 +132,12 @@ fn Custody.keep_age_of_top(self) {
     @was_seen_in_place()
       and folder.id() == @top().handle.id()
       and name.is_empty()
-      and modified == folders.last_written(@top().details, @top().created)
+      and modified == ages.date_of_top(@top())
   }
 
   details = @top().details
-  if not folders.is_dated_ahead(details) { return }
-  date = folders.last_written(details, @top().created)
+  if not ages.is_dated_ahead(details) { return }
+  date = ages.date_of_top(@top())
   if not @is_in_place() { fail FsError.changed }
   if FileControl.set_times_in(@top().handle, "", date, details.accessed) is :failed(reason) {
     fail reason

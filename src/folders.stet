@@ -28,15 +28,15 @@ pub fn Folder.of(take handle: OpenFile) -> Folder {
       }
   }
 
-  identity = match FileInfo.id_of(handle) {
+  file_id = match FileInfo.id_of(handle) {
     :ok(found) => some(found)
     :unsupported => none
     :failed(reason) => fail reason
   }
 
   details = details_of(handle)
-  created = identity?.created.map(nanos => FileTime.from_nanos(nanos))
-  Folder { handle, details, mount: identity?.mount, created }
+  created = file_id?.created.map(nanos => FileTime.from_nanos(nanos))
+  Folder { handle, details, mount: file_id?.mount, created }
 }
 
 pub fn Folder.key(self) -> FileKey {
@@ -55,7 +55,7 @@ pub fn Folder.identity(self) -> Identity {
 pub spec fn Folder.was_made_by(self, time: FileTime) -> Bool {
   any FileInfo.id_of(asked) returned answer {
     asked.id() == @handle.id() and match answer {
-      :ok(identity) => if identity.created is some(nanos) { FileTime.from_nanos(nanos) <= time }
+      :ok(file_id) => if file_id.created is some(nanos) { FileTime.from_nanos(nanos) <= time }
       :unsupported => true
       :failed(_) => false
     }
@@ -98,18 +98,16 @@ pub fn Folder.examine(self, name: [u8]) -> Metadata? {
   }
 }
 
-// When an entry of this folder was made, or none if the disk doesn't record that. Only an open file
-// can be asked. A link, a pipe or what can't be read gets the latest time that it could be, since
-// making it changed both it and this folder.
-pub fn Folder.creation_of(self, name: [u8], details: Metadata) -> FileTime? {
-  if @created is none { return none }
-  if details.kind is :file | :folder
-      and Disk.open(@handle.entry(name), :read, :private) is :ok(entry)
-      and FileInfo.id_of(entry) is :ok(identity) {
-    return identity.created.map(nanos => FileTime.from_nanos(nanos))
-  }
+// When an entry was made. Only an open file can be asked, so a link, a pipe or what can't be read
+// is :out_of_reach. It's :unrecorded where the disk keeps no such times.
+pub type Creation = recorded(FileTime) | unrecorded | out_of_reach
 
-  min(details.changed, @details.changed)
+pub fn Folder.creation_of(self, name: [u8], details: Metadata) -> Creation {
+  if @created is none { return :unrecorded }
+  if details.kind is not :file | :folder { return :out_of_reach }
+  :ok(entry) = Disk.open(@handle.entry(name), :read, :private) else return :out_of_reach
+  :ok(file_id) = FileInfo.id_of(entry) else return :out_of_reach
+  if file_id.created is some(nanos) { :recorded(FileTime.from_nanos(nanos)) } else { :unrecorded }
 }
 
 // Whether `name` still leads to this very file or folder.
@@ -170,18 +168,6 @@ pub fn key_of(details: Metadata) -> FileKey {
   claim result.device == details.device and result.inode == details.inode
 
   FileKey { device: details.device, inode: details.inode }
-}
-
-// A program can set any modification time, but not the time of the last change.
-pub fn is_dated_ahead(details: Metadata) -> Bool { details.modified > details.changed }
-
-// A file that's dated next century doesn't keep its tree fresh until then. It counts as its
-// creation, which unlike its last change stays the same after a chmod or a hard link.
-pub fn last_written(details: Metadata, created: FileTime?) -> FileTime {
-  claim if details.modified <= details.changed { result == details.modified }
-  claim if details.modified > details.changed { result == (created else details.changed) }
-
-  if is_dated_ahead(details) { created else details.changed } else { details.modified }
 }
 
 // The space that's allocated to it, which for a sparse file is less than its size.

@@ -197,7 +197,7 @@ fn path_of(file: OpenFile) -> List<u8> {
 // On overlayfs a file can have another device than its folder, so that's only a last resort.
 fn is_mounted(root: Folder, file: OpenFile, details: Metadata) -> Bool {
   match FileInfo.id_of(file) {
-    :ok(identity) => root.mount != identity.mount
+    :ok(file_id) => root.mount != file_id.mount
     :unsupported => details.device != root.details.device
     :failed(reason) => fail reason
   }

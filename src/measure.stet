@@ -1,6 +1,7 @@
 // Walks a job's tree, to find the space and inodes that it holds and when it was last used.
-import system { FileTime, FsError }
+import system { FsError }
 import unix { Metadata }
+import ./ages
 import ./allowance { Allowance, usual_new_folders, usual_new_names }
 import ./folders { Folder }
 import ./plan { SharedName, Tree, Usage }
@@ -19,11 +20,8 @@ pub fn tree(
   claim if succeeds and top.created is some(created) { created <= result.last_used }
 
   var budget = Allowance.new(Clock.now(), new_folders, new_names)
-
-  // A copy can keep the dates of its original, but nothing can backdate a folder's creation.
-  last_used = top.created else folders.last_written(top.details, none)
-  var found = Tree { name, top: top.identity(), last_used, usage: Usage {} }
-  count(edit found, top.details, top.created)
+  var found = Tree { name, top: top.identity(), last_used: ages.date_of_top(top), usage: Usage {} }
+  count_usage(edit found.usage, top.details)
 
   // For each folder from the top to the current one, the subfolders that are still to be entered.
   var waiting: List<Names> = [count_entries(edit found, top, edit budget)]
@@ -58,14 +56,7 @@ fn count_entries(edit found: Tree, folder: Folder, edit budget: Allowance) -> Na
         continue
       }
 
-      // Asking for an entry's creation means opening it, so that's only done where it counts.
-      created = if folders.is_dated_ahead(details) {
-        folder.creation_of(name, details)
-      } else {
-        none
-      }
-
-      count(edit found, details, created)
+      count_entry(edit found, folder, name, details)
       if details.kind is not :folder { continue }
       if budget.admits(details.changed) {
         subfolders.push(name)
@@ -80,33 +71,47 @@ fn count_entries(edit found: Tree, folder: Folder, edit budget: Allowance) -> Na
   subfolders
 }
 
-fn count(edit found: Tree, details: Metadata, created: FileTime?) {
-  claim found.last_used == max(old found.last_used, folders.last_written(details, created))
-  claim found.usage.own_bytes == old found.usage.own_bytes + folders.space_freed_by(details)
-  claim if details.kind is :folder or details.links <= 1 {
-    found.usage.own_inodes == old found.usage.own_inodes + 1
-      and found.usage.shared == old found.usage.shared
-  } else {
-    found.usage.own_inodes == old found.usage.own_inodes
-      and found.usage.shared
-        == old found.usage.shared + [
-          SharedName {
-            file: folders.key_of(details),
-            name_count: details.links,
-            bytes: details.blocks * 512,
-          },
-        ]
+fn count_entry(edit found: Tree, folder: Folder, name: [u8], details: Metadata) {
+  claim any ages.date_of_entry(_, _, dated) returned date {
+    dated == details and found.last_used == max(old found.last_used, date)
   }
 
-  found.last_used = max(found.last_used, folders.last_written(details, created))
+  claim is_counted(details, old found.usage, found.usage)
+
+  found.last_used = max(found.last_used, ages.date_of_entry(folder, name, details))
+  count_usage(edit found.usage, details)
+}
+
+fn count_usage(edit usage: Usage, details: Metadata) {
+  claim is_counted(details, old usage, usage)
+
   bytes = folders.space_of(details)
   if folders.has_other_names(details) {
-    file = folders.key_of(details)
-    found.usage.shared.push(SharedName { file, name_count: details.links, bytes })
+    usage.shared.push(SharedName {
+      file: folders.key_of(details),
+      name_count: details.links,
+      bytes,
+    })
   } else {
-    found.usage.own_bytes += bytes
-    found.usage.own_inodes += 1
+    usage.own_bytes += bytes
+    usage.own_inodes += 1
   }
+}
+
+// Whether `now` is `earlier` with this one entry added.
+spec fn is_counted(details: Metadata, earlier: Usage, now: Usage) -> Bool {
+  shared_name = SharedName {
+    file: folders.key_of(details),
+    name_count: details.links,
+    bytes: details.blocks * 512,
+  }
+
+  now.own_bytes == earlier.own_bytes + folders.space_freed_by(details)
+    and if details.kind is :folder or details.links <= 1 {
+      now.own_inodes == earlier.own_inodes + 1 and now.shared == earlier.shared
+    } else {
+      now.own_inodes == earlier.own_inodes and now.shared == earlier.shared + [shared_name]
+    }
 }
 
 // Measuring changes no permissions, so it has to leave out a folder that can't be read, as it does

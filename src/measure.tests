@@ -1,6 +1,6 @@
 import file_details
 import io
-import system { Disk, FakeDisk, Fs }
+import system { Disk, FakeDisk, FileTime, Fs }
 import unix { FakeProcess, FileControl, FileInfo, Process }
 import ./fixtures { CreationTimes, Digger, Flood, make_chain, make_file, open_folder, set_modified }
 
@@ -51,7 +51,7 @@ test "a sparse file counts for its blocks, and not its size" {
   expect tree("job", top).usage.own_bytes == space_at("job") + 1024
 }
 
-test "a tree is as fresh as the newest thing in it, whose date is no later than its last change" {
+test "with no creation times, the newest entry dates a tree, and a future date is its last change" {
   now = Clock.now()
   io.make_folders("job/a")
   make_file("job/a/file", 1)
