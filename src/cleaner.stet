@@ -231,7 +231,7 @@ fn Summary.skip(edit self, name: [u8], why: Skip) {
 fn Summary.conclude(self, run: report.Run, goal: Goal) {
   if goal is :keep(_, _) {
     for line in report.complaints(@standing) {
-      Log.line("scratch-cleaner: {system.unquoted_line(line)}")
+      Log.line(report.error_line(system.unquoted_line(line)))
     }
   }
 

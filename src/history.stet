@@ -7,10 +7,8 @@ import unix { FileControl, FileInfo, Metadata, Process }
 import ./folders { Folder }
 import ./report
 
-const readable_by_all = 0o644
-
-// Read, for everyone.
-const read_rights = 0o444
+// The mode that the history is given with each line.
+const history_mode = 0o644
 
 // How often to open the history for one line. A job that keeps swapping it mustn't hold the run up.
 const max_tries = 10
@@ -58,7 +56,7 @@ pub fn History.add(edit self, root: Folder, line: Str) {
 fn complain(cause: LogLine) {
   claim Log.line called
 
-  Log.line("scratch-cleaner: can't write the history: {cause}")
+  Log.line(report.error_line("can't write the history: {cause}"))
 }
 
 fn append(root: Folder, name: [u8], line: Str) {
@@ -92,30 +90,42 @@ fn append(root: Folder, name: [u8], line: Str) {
   if mode_failure is some(reason) { fail reason }
 }
 
-// A history that's rotated before it's ready is given up, and the line goes to the next one.
+// A history that's rotated before it's ready is given up, and the line goes to the next one. Once
+// the tries are used up, that's a failure like any other.
 fn prepare_with_retries(root: Folder, name: [u8]) -> Prepared {
-  for _ in 1..max_tries {
-    return prepare(root, name) catch FsError(:changed | :missing) { continue }
+  var tries = 0
+  loop {
+    tries += 1
+    return prepare(root, name) catch FsError(reason) {
+      was_rotated = reason is :changed | :missing
+      if was_rotated and tries < max_tries { continue }
+      fail reason
+    }
   }
-
-  prepare(root, name)
 }
 
+// Fails with :changed or :missing if the file loses its name at any of these steps.
 fn prepare(root: Folder, name: [u8]) -> Prepared {
   file = open(root, name) catch :denied {
     make_writable(root, name)
     open(root, name)
   }
 
-  details = check(root, name, file)
-  mode_failure = set_mode(file, details)
-  Prepared { file, mode_failure, is_cut_short: ends_mid_line(root, name, details) }
+  details = check_safe_to_change(root, name, file)
+  var mode_failure: FsError? = none
+  set_mode(file, details) catch reason { mode_failure = reason }
+
+  // A file that can't be read is taken to be whole, since that's no reason to lose the new line.
+  is_cut_short = details.size > 0
+    and reopen_to_read(root, name, details) is some(reader)
+    and ends_mid_line(reader, details.size)
+  Prepared { file, mode_failure, is_cut_short }
 }
 
 // Makes the file if it's missing. It follows no symbolic link, and opens nothing but a regular
 // file.
 fn open(root: Folder, name: [u8]) -> OpenFile {
-  match FileControl.open_append(root.handle.entry(name), readable_by_all) {
+  match FileControl.open_append(root.handle.entry(name), history_mode) {
     :ok(file) => file
     :failed(reason) => fail reason
   }
@@ -132,21 +142,19 @@ fn make_writable(root: Folder, name: [u8]) {
     :failed(reason) => fail reason
   }
 
-  if set_mode(file, check(root, name, file)) is some(reason) { fail reason }
+  set_mode(file, check_safe_to_change(root, name, file))
 }
 
 // Describes the file, and fails unless it may be published, and its only name is this one in the
 // root.
-fn check(root: Folder, name: [u8], file: OpenFile) -> Metadata {
+fn check_safe_to_change(root: Folder, name: [u8], file: OpenFile) -> Metadata {
   details = folders.details_of(file)
   if details.kind is not :file { fail FsError.not_file }
   if details.links > 1 { fail Foreign.hard_link }
   if is_mounted(root, file, details) { fail Foreign.mount }
 
   // A job can move a file that it can't read.
-  if details.user != Process.user() and (details.mode & read_rights) != read_rights {
-    fail Foreign.private
-  }
+  if details.user != Process.user() and not can_everyone_read(details) { fail Foreign.private }
 
   if not has_kept_name(root, name, file) or not root.has(name, folders.key_of(details)) {
     fail FsError.changed
@@ -154,6 +162,8 @@ fn check(root: Folder, name: [u8], file: OpenFile) -> Metadata {
 
   details
 }
+
+fn can_everyone_read(details: Metadata) -> Bool { (details.mode & 0o444) == 0o444 }
 
 // Whether the system has said that this is a regular file with one link, and that this name in the
 // root leads to it.
@@ -203,23 +213,26 @@ fn is_mounted(root: Folder, file: OpenFile, details: Metadata) -> Bool {
   }
 }
 
-// Returns the cause if the file is left with another mode.
-fn set_mode(file: OpenFile, details: Metadata) -> FsError? {
-  if details.mode == readable_by_all { return none }
-  if FileControl.chmod_in(file, "", readable_by_all) is :failed(reason) { return reason }
+// Fails if the file is left with another mode.
+fn set_mode(file: OpenFile, details: Metadata) {
+  if details.mode == history_mode { return }
+  if FileControl.chmod_in(file, "", history_mode) is :failed(reason) { fail reason }
 
   // Some disks accept any mode, and keep their own.
-  changed = folders.details_of(file) catch reason { return reason }
-  if changed.mode == readable_by_all { none } else { FsError.unsupported }
+  if folders.details_of(file).mode != history_mode { fail FsError.unsupported }
 }
 
-// A full disk may have cut the last line short. A file that can't be read is taken to be whole,
-// since that's no reason to lose the new line. Fails with :changed if it has lost its name.
-fn ends_mid_line(root: Folder, name: [u8], details: Metadata) -> Bool {
-  if details.size <= 0 { return false }
+// Returns none if the history can't be read. It's opened by name, so this fails with :changed if it
+// has been rotated since `details` were taken.
+fn reopen_to_read(root: Folder, name: [u8], details: Metadata) -> OpenFile? {
   opened = Disk.open(root.handle.entry(name), :read, :private)
   if not root.has(name, folders.key_of(details)) { fail FsError.changed }
-  :ok(file) = opened else return false
+  :ok(file) = take opened else return none
+  file
+}
+
+// A full disk may have cut the last line short.
+fn ends_mid_line(file: OpenFile, size: Int) -> Bool {
   var last: [u8; 1] = [0]
-  Disk.read_at(file, details.size - 1, edit last) is :ok(1) and last[0] != '\n'
+  Disk.read_at(file, size - 1, edit last) is :ok(1) and last[0] != '\n'
 }

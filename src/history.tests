@@ -58,6 +58,12 @@ test "a history that's rotated between two lines is made again" {
   expect io.read_text("root/log") == "{start} two\n"
 }
 
+test "a history that only keeps its name at the last try gets its line" {
+  root = make_root()
+  for _ in 1..max_tries { FileInfo.stat.answer_next(:failed(:missing)) }
+  expect not add_lines(root, ["one"]).has_failed and io.read_text("root/log") == "{start} one\n"
+}
+
 test "a history that never keeps its name is given up on" {
   root = make_root()
   for _ in 0..max_tries { FileInfo.stat.answer_next(:failed(:missing)) }

@@ -14,8 +14,8 @@ import ./history { History }
 import ./levels { Levels }
 import ./locks
 import ./removal
+import ./report { program }
 import ./survey { Policy }
-import ./report
 
 // Frees space by deleting the stalest of the folders in ROOT, each of which is one job's tree.
 data Options {
@@ -43,8 +43,6 @@ type FileName = Text
   where it is not "" | "." | ".." and not it.has('/') and not it.has(0), "has to be one file name"
 
 type Refusal = whole_machine | other_cleaner
-
-const program = "scratch-cleaner"
 
 // These are the only calls that reach the disk.
 claim never uses files except [
@@ -136,19 +134,18 @@ fn main() -> u8 {
 
   goal = goal_of(options) catch e { return cli.report(e) }
   summary = run(options, goal) catch e {
-    return match e {
-      io.Error(cause) => io.report(2, "scratch-cleaner: {cause}")
-      FsError(cause) => io.report(2, "scratch-cleaner: can't use the root: {cause}")
-      goals.UnreadableDisk(disk) => io.report(
-        2,
-        "scratch-cleaner: can't read the disk, as --keep-free and --keep-inodes have to: {disk.cause}",
-      )
-      levels.NoFigure(missing) =>
-        io.report(2, "scratch-cleaner: the disk gives no figure for {missing.resource.option}")
-      survey.EndlessRoot(_) => io.report(2, "scratch-cleaner: the root keeps gaining names")
-      Refusal(:whole_machine) => io.report(2, "scratch-cleaner: the root can't be /")
-      Refusal(:other_cleaner) => io.report(2, "scratch-cleaner: another run has locked the root")
+    message: LogLine = match e {
+      io.Error(cause) => "{cause}"
+      FsError(cause) => "can't use the root: {cause}"
+      goals.UnreadableDisk(disk) =>
+        "can't read the disk, as --keep-free and --keep-inodes have to: {disk.cause}"
+      levels.NoFigure(missing) => "the disk gives no figure for {missing.resource.option}"
+      survey.EndlessRoot(_) => "the root keeps gaining names"
+      Refusal(:whole_machine) => "the root can't be /"
+      Refusal(:other_cleaner) => "another run has locked the root"
     }
+
+    return io.report(2, report.error_line(message))
   }
 
   if summary.standing is not :met { 1 } else if summary.has_trouble { 3 } else { 0 }

@@ -7,6 +7,11 @@ import ./plan { Amount, Tree }
 import ./removal { Obstacle }
 import ./skips { Skip }
 
+pub const program = "scratch-cleaner"
+
+// A line for standard error.
+pub fn error_line(message: LogLine) -> LogLine { "{system.unquoted_line(program)}: {message}" }
+
 pub fn skipped(name: [u8], why: Skip) -> Text { "skipped {quoted(name)}: {explain_skip(why)}" }
 
 fn explain_skip(why: Skip) -> Text {
