@@ -1,5 +1,6 @@
 """What the scripts share. Each starts in an empty folder, with the built program in $PROGRAM."""
 import os
+import re
 import shutil
 import signal
 import subprocess
@@ -12,32 +13,37 @@ if os.geteuid() == 0 and shutil.which("setpriv"):
     AS_OWNER = ["setpriv", "--bounding-set=-dac_override,-dac_read_search,-fowner,-fsetid"]
 
 
-def clean(*arguments, prefix=()):
-    """Runs the cleaner on ./root, and returns its exit code and the lines that it printed."""
-    command = [*prefix, *AS_OWNER, os.environ["PROGRAM"], "root", *arguments]
-    done = subprocess.run(command, capture_output=True, text=True, timeout=240)
-    assert done.stderr == "", done.stderr
-    return done.returncode, done.stdout.splitlines()
+def clean(*arguments, as_owner=True, setup=None, during=None, stdout=subprocess.PIPE, errors=""):
+    """Runs the cleaner on ./root, and returns its exit code and the lines that it printed.
 
-
-def clean_with_pause(arguments, once_gone, meanwhile, prefix=AS_OWNER):
-    """Runs the cleaner, and holds it still for `meanwhile` as soon as the path `once_gone` goes.
-
-    Returns its exit code, the lines that it printed and its standard error.
+    `setup` is a shell command to run first, such as a ulimit. `during` is called with the process
+    once it has started. All of standard error has to match the pattern `errors`.
     """
-    command = [*prefix, os.environ["PROGRAM"], "root", *arguments]
-    run = subprocess.Popen(command, stdout=subprocess.PIPE, stderr=subprocess.PIPE, text=True)
-    try:
-        while os.path.exists(once_gone) and run.poll() is None:
+    command = [*(AS_OWNER if as_owner else []), os.environ["PROGRAM"], "root", *arguments]
+    if setup:
+        command = ["sh", "-c", f'{setup} && exec "$@"', "sh", *command]
+    with subprocess.Popen(command, stdout=stdout, stderr=subprocess.PIPE, text=True) as run:
+        try:
+            if during:
+                during(run)
+            output, complaints = run.communicate(timeout=240)
+        finally:
+            run.kill()
+    assert re.fullmatch(errors, complaints), (run.returncode, output, complaints)
+    return run.returncode, (output or "").splitlines()
+
+
+def pause_once_gone(path, meanwhile):
+    """Gives a `during` for `clean`, which holds the cleaner still for `meanwhile` once path goes."""
+    def pause(run):
+        while os.path.exists(path) and run.poll() is None:
             pass
         run.send_signal(signal.SIGSTOP)
         os.waitid(os.P_PID, run.pid, os.WSTOPPED | os.WEXITED | os.WNOWAIT)
         meanwhile()
         run.send_signal(signal.SIGCONT)
-        output, errors = run.communicate(timeout=240)
-    finally:
-        run.kill()
-    return run.returncode, output.splitlines(), errors
+
+    return pause
 
 
 def created(path):

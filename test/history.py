@@ -6,14 +6,13 @@ import multiprocessing
 import os
 import shutil
 import signal
-import subprocess
 import sys
 import time
 
 sys.dont_write_bytecode = True
-from helpers import AS_OWNER, write
+from helpers import clean, write
 
-COMPLAINT = b"scratch-cleaner: can't write the history: "
+COMPLAINT = "scratch-cleaner: can't write the history: .*\n"
 
 
 def make_trees(names):
@@ -23,30 +22,24 @@ def make_trees(names):
         write(b"root/" + name + b"/file")
 
 
-def run(name="log", size="1P", setup="true", stdout=subprocess.PIPE, prefix=AS_OWNER):
-    command = [*prefix, os.environ["PROGRAM"], "root", "--free", size, "--history", name]
-    shell = ["sh", "-c", f'{setup} && exec "$@"', "sh"]
-    return subprocess.run([*shell, *command], stdout=stdout, stderr=subprocess.PIPE, timeout=240)
-
-
 def state(path):
     with open(path, "rb") as file:
         return os.stat(path).st_mode & 0o7777, file.read()
 
 
-def assert_only_history_failed(done):
-    assert done.returncode == 3 and done.stdout.startswith(b"removed "), done
-    assert done.stderr.startswith(COMPLAINT) and done.stderr.count(b"\n") == 1, done
+def assert_only_history_fails(**how):
+    code, lines = clean("--free", "1", "--history", "log", errors=COMPLAINT, **how)
+    assert code == 3 and lines[0].startswith("removed "), (code, lines)
 
 
 # Lines are as printed, and in UTC, whatever the names, the umask and the time zone.
 for name in [b"log", b"\xff\n", b"log (deleted)"]:
     make_trees([b"two\nlines", b"\xff\xfe", b"\x1b[2J", b'"\\', "é".encode(), b"x" * 255])
     began = int(time.time())
-    done = run(name, setup="umask 077 && export TZ=XXX-9")
+    _, lines = clean("--free", "1P", "--history", name, setup="umask 077 && export TZ=XXX-9")
     mode, kept = state(b"root/" + name)
-    assert done.stderr == b"" and mode == 0o644, (done, mode)
-    assert [line[20:] for line in kept.splitlines()] == done.stdout.splitlines()[:6], kept
+    assert mode == 0o644, mode
+    assert [line[20:].decode() for line in kept.splitlines()] == lines[:6], kept
     for line in kept.splitlines():
         when = calendar.timegm(time.strptime(line[:20].decode(), "%Y-%m-%d %H:%M:%S "))
         assert began <= when <= time.time(), line
@@ -55,22 +48,22 @@ for mode in [0o400, 0o200, 0o444, 0o666, 0o4755]:
     make_trees([b"job"])
     write("root/log", 0)
     os.chmod("root/log", mode)
-    assert run(size="1").returncode == 0
+    assert clean("--free", "1", "--history", "log")[0] == 0
     assert state("root/log")[0] == 0o644 and b'removed "job"' in state("root/log")[1]
 
 # A closed pipe ends the run, but the tree that has just gone is on record.
 make_trees([b"job"])
 reader, writer = os.pipe()
 os.close(reader)
-assert run(stdout=writer).returncode == -signal.SIGPIPE
+assert clean("--free", "1P", "--history", "log", stdout=writer)[0] == -signal.SIGPIPE
 assert b'removed "job"' in state("root/log")[1]
 
 # Neither a pipe that nobody reads nor a limit on file size holds the cleaning up.
 make_trees([b"job"])
 os.mkfifo("root/log")
-assert_only_history_failed(run(size="1"))
+assert_only_history_fails()
 make_trees([b"job"])
-assert_only_history_failed(run(size="1", setup="ulimit -f 0"))
+assert_only_history_fails(setup="ulimit -f 0")
 
 write("secret")
 os.chmod("secret", 0o600)
@@ -78,7 +71,7 @@ before = state("secret")
 for plant in [os.symlink, os.link]:
     make_trees([b"job"])
     plant(os.path.abspath("secret"), "root/log")
-    assert_only_history_failed(run(size="1"))
+    assert_only_history_fails()
     assert state("secret") == before
 
 
@@ -96,17 +89,16 @@ make_trees([b"%d" % number for number in range(3000)])
 stray = multiprocessing.get_context("fork").Process(target=flicker, daemon=True)
 stray.start()
 try:
-    done = run()
+    _, lines = clean("--free", "1P", "--history", "log", errors=f"({COMPLAINT})?")
 finally:
     stray.kill()
     stray.join()
-assert done.stdout.count(b"removed ") == 3000 and state("secret") == before
+assert sum(line.startswith("removed ") for line in lines) == 3000 and state("secret") == before
 
 # Root doesn't publish another user's private file that a job has moved to the history's name.
 if os.geteuid() == 0:
     make_trees([b"job"])
     os.chown("secret", 4242, 4242)
     os.rename("secret", "root/log")
-    done = run(size="1", prefix=[])
+    assert_only_history_fails(as_owner=False)
     assert state("root/log") == before, state("root/log")
-    assert_only_history_failed(done)

@@ -8,7 +8,7 @@ sys.dont_write_bytecode = True
 from helpers import clean, total_bytes, write
 
 DEPTH = int(os.environ.get("DEPTH", 20_000))
-FEW_DESCRIPTORS = ["sh", "-c", 'ulimit -n 16 && exec "$@"', "sh"]
+FEW_DESCRIPTORS = "ulimit -n 16"
 
 
 def make_comb(top):
@@ -32,7 +32,7 @@ def make_comb(top):
 
 space = make_comb("root/deep")
 for flags in [["--dry-run"], []]:
-    code, lines = clean("--free", "1", *flags, prefix=FEW_DESCRIPTORS)
+    code, lines = clean("--free", "1", *flags, setup=FEW_DESCRIPTORS)
     assert code == 0 and total_bytes(lines) == space, (space, lines)
 assert os.listdir("root") == []
 
@@ -53,6 +53,6 @@ os.symlink("loop", "root/special/loop")
 for number in range(DEPTH):
     os.makedirs(f"root/wide/{number}/inner")
 
-code, lines = clean("--free", "1P", prefix=FEW_DESCRIPTORS)
+code, lines = clean("--free", "1P", setup=FEW_DESCRIPTORS)
 assert code == 1 and os.listdir("root") == [], lines
 assert [line.split()[0] for line in lines] == ["removed"] * (len(names) + 2) + ["freed"], lines

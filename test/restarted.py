@@ -5,7 +5,7 @@ import shutil
 import sys
 
 sys.dont_write_bytecode = True
-from helpers import clean_with_pause, created, make_job, skip, write
+from helpers import clean, created, make_job, pause_once_gone, skip, write
 
 MIB = 1 << 20
 
@@ -26,7 +26,7 @@ def restart_b():
     write("root/b/new", 10 * MIB)
 
 
-code, lines, errors = clean_with_pause(["--free", "5M"], once_gone="root/a", meanwhile=restart_b)
+code, lines = clean("--free", "5M", during=pause_once_gone("root/a", restart_b))
 assert lines[1] == 'skipped "b": it was moved or replaced during this run', lines
-assert (code, errors) == (0, "") and lines[2].startswith('removed "c"'), (code, lines, errors)
+assert code == 0 and lines[2].startswith('removed "c"'), (code, lines)
 assert os.listdir("root") == ["b"] and os.listdir("root/b") == ["new"]

@@ -5,10 +5,10 @@ import os
 import sys
 
 sys.dont_write_bytecode = True
-from helpers import AS_OWNER, clean_with_pause, make_job, write
+from helpers import clean, make_job, pause_once_gone, write
 
 
-def check(lock_mode, owner=-1, top_mode=0o755, prefix=AS_OWNER):
+def check(lock_mode, owner=-1, top_mode=0o755, **how):
     make_job("a", 0)
     for number in range(20_000):
         write(f"root/a/{number}", 0)
@@ -25,13 +25,13 @@ def check(lock_mode, owner=-1, top_mode=0o755, prefix=AS_OWNER):
             return
         had.extend(os.listdir(top))
 
-    _, lines, _ = clean_with_pause(["--free", "1"], "root/a", take_lock, prefix)
+    _, lines = clean("--free", "1", during=pause_once_gone("root/a", take_lock), **how)
     os.close(lock)
     if had:
         # One entry may have been about to go.
         assert len(os.listdir(top)) >= len(had) - 1, (len(had), lines)
         assert lines[0].startswith('unfinished "a"') and "its lock is held" in lines[0], lines
-        _, lines, _ = clean_with_pause(["--free", "1"], "root/a", lambda: None, prefix)
+        _, lines = clean("--free", "1", **how)
     assert lines[0].startswith("removed ") and os.listdir("root") == [], lines
 
 
@@ -39,4 +39,5 @@ check(0o644)
 check(0o444)
 if os.geteuid() == 0:
     check(0o644, owner=4242)
-    check(0o644, owner=4242, top_mode=0o1777, prefix=[])
+    # Root gets a false warning here, which README.md gives as a known limit.
+    check(0o644, owner=4242, top_mode=0o1777, as_owner=False, errors="(A write was denied.*\n)*")
