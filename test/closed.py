@@ -18,7 +18,8 @@ def state(name):
     return details.st_mode, details.st_mtime_ns, sorted(os.listdir(f"root/{name}"))
 
 
-for mode in ["444", "644"]:
+def check_own_tops(mode):
+    """A dry run opens none, and a real run leaves those that it keeps as they were."""
     names = ["locked", "stale", "spare"]
     for day, name in enumerate(names):
         make_job(name, day)
@@ -47,17 +48,20 @@ for mode in ["444", "644"]:
     code, lines = clean("--free", "1P")
     assert code == 1 and os.listdir("root") == [], lines
 
-# Opening a top that's dated in the future mustn't make it fresher.
-make_job("future", 0)
-os.utime("root/future", (0, time.time() + 86400))
-os.chmod("root/future", 0o444)
-time.sleep(3)
-assert clean("--free", "0") == (0, ["freed 0 B (0 bytes) of the 0 B asked for"])
-code, lines = clean("--free", "1", "--min-age", "3s")
-assert code == 0 and lines[0].startswith('removed "future"'), lines
 
-# Only root can make these: another user's top, and one whose set-group-ID bit a chmod would drop.
-if os.geteuid() == 0:
+def check_future_date():
+    """Opening a top that's dated in the future mustn't make it fresher."""
+    make_job("future", 0)
+    os.utime("root/future", (0, time.time() + 86400))
+    os.chmod("root/future", 0o444)
+    time.sleep(3)
+    assert clean("--free", "0") == (0, ["freed 0 B (0 bytes) of the 0 B asked for"])
+    code, lines = clean("--free", "1", "--min-age", "3s")
+    assert code == 0 and lines[0].startswith('removed "future"'), lines
+
+
+def check_tops_that_stay_closed():
+    """One is another user's, and a chmod would drop the other's set-group-ID bit."""
     for name, user, group, mode in [("group", 0, 4242, 0o2444), ("user", 4242, 4242, 0o444)]:
         make_job(name, 0)
         os.chown(f"root/{name}", user, group)
@@ -68,3 +72,10 @@ if os.geteuid() == 0:
             assert state(name) == before, (name, state(name), before)
             assert code == 3, lines
             assert f'skipped "{name}": can\'t check its lock: access is denied' in lines
+
+
+check_own_tops("444")
+check_own_tops("644")
+check_future_date()
+if os.geteuid() == 0:  # Only root can make these.
+    check_tops_that_stay_closed()

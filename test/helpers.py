@@ -1,4 +1,7 @@
 """What the scripts share. Each starts in an empty folder, with the built program in $PROGRAM."""
+import contextlib
+import ctypes
+import multiprocessing
 import os
 import re
 import shutil
@@ -6,6 +9,8 @@ import signal
 import subprocess
 import sys
 import time
+
+CAPABILITY_VERSION_3 = 0x20080522
 
 # Root ignores modes, so it gives up that power for the run, and is then refused as any owner is.
 AS_OWNER = []
@@ -34,7 +39,7 @@ def clean(*arguments, as_owner=True, setup=None, during=None, stdout=subprocess.
 
 
 def pause_once_gone(path, meanwhile):
-    """Gives a `during` for `clean`, which holds the cleaner still for `meanwhile` once path goes."""
+    """Gives a `during` for `clean`, which stops the cleaner for `meanwhile` once path goes."""
     def pause(run):
         while os.path.exists(path) and run.poll() is None:
             pass
@@ -44,6 +49,39 @@ def pause_once_gone(path, meanwhile):
         run.send_signal(signal.SIGCONT)
 
     return pause
+
+
+def drop_capabilities():
+    """Leaves this process with an owner's rights, even if it's root's."""
+    header = (ctypes.c_uint32 * 2)(CAPABILITY_VERSION_3, 0)
+    assert ctypes.CDLL(None).capset(header, (ctypes.c_uint32 * 6)()) == 0
+
+
+@contextlib.contextmanager
+def strays(count, step, folder="root/job", as_owner=False):
+    """Keeps calling step in each of `count` processes that are in folder, for a minute at most."""
+    def repeat():
+        os.chdir(folder)
+        if as_owner:
+            drop_capabilities()
+        started.wait()
+        deadline = time.monotonic() + 60
+        while time.monotonic() < deadline:
+            with contextlib.suppress(OSError):
+                step()
+
+    processes = multiprocessing.get_context("fork")
+    started = processes.Barrier(count + 1)
+    children = [processes.Process(target=repeat, daemon=True) for _ in range(count)]
+    for child in children:
+        child.start()
+    try:
+        started.wait()
+        yield
+    finally:
+        for child in children:
+            child.kill()
+            child.join()
 
 
 def created(path):

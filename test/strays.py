@@ -2,52 +2,17 @@
 """Real processes swap folders for links and refill a tree while it's being removed."""
 import contextlib
 import ctypes
-import multiprocessing
 import os
 import sys
 import time
 
 sys.dont_write_bytecode = True
-from helpers import AS_OWNER, clean, total_bytes, write
+from helpers import AS_OWNER, clean, strays, total_bytes, write
 
 MIB = 1 << 20
 RENAME_EXCHANGE = 2
-CAPABILITY_VERSION_3 = 0x20080522
 OUTSIDE_FILE = os.path.abspath("outside/inner/file")
 libc = ctypes.CDLL(None)
-processes = multiprocessing.get_context("fork")
-
-
-def drop_capabilities():
-    """Leaves this process with an owner's rights, even if it's root's."""
-    header = (ctypes.c_uint32 * 2)(CAPABILITY_VERSION_3, 0)
-    assert libc.capset(header, (ctypes.c_uint32 * 6)()) == 0
-
-
-@contextlib.contextmanager
-def strays(count, step, as_owner=False):
-    """Keeps calling step in each of `count` processes that are in root/job, for a minute at most."""
-    def repeat():
-        os.chdir("root/job")
-        if as_owner:
-            drop_capabilities()
-        started.wait()
-        deadline = time.monotonic() + 60
-        while time.monotonic() < deadline:
-            with contextlib.suppress(OSError):
-                step()
-
-    started = processes.Barrier(count + 1)
-    children = [processes.Process(target=repeat, daemon=True) for _ in range(count)]
-    for child in children:
-        child.start()
-    try:
-        started.wait()
-        yield
-    finally:
-        for child in children:
-            child.kill()
-            child.join()
 
 
 def snapshot(top):
@@ -75,65 +40,76 @@ def swap_in_hard_link():
     os.close(top)
 
 
-def finish():
-    code, lines = clean("--free", "1P")
-    assert code == 1 and os.listdir("root") == [], lines
-
-
-os.makedirs("outside/inner")
-write("outside/inner/file")
-os.chmod("outside/inner", 0o500)
-os.chmod("outside", 0o500)
-before = snapshot("outside")
-for _ in range(12):
-    for number in range(40):
-        os.makedirs(f"root/job/{number}/inner")
-        write(f"root/job/{number}/inner/file")
-        os.chmod(f"root/job/{number}", [0o755, 0o555, 0o000][number % 3])
-        os.symlink(os.path.abspath("outside"), f"root/job/link {number}")
-    with strays(2, swap_each_name):
-        clean("--free", "1P")
-    finish()
-    assert snapshot("outside") == before
-for _ in range(15):
-    for number in range(50):
-        os.makedirs(f"root/job/{number}/inner")
-        os.chmod(f"root/job/{number}", 0o000)
-    with strays(1, swap_in_hard_link, as_owner=True):
-        clean("--free", "1P")
-    finish()
-    assert snapshot("outside") == before
-os.chmod("outside", 0o700)
-os.chmod("outside/inner", 0o700)
-
-
 def refill():
     name = os.urandom(1).hex()
     os.makedirs(name, exist_ok=True)
     write(f"{name}/file")
 
 
-# The cleaner may get in between two writes, but it mustn't say so unless the tree is really gone.
-for _ in range(2):
-    os.makedirs("root/job")
-    write("root/job/output", 4 * MIB)
-    with strays(6, refill):
-        time.sleep(0.2)
-        code, lines = clean("--free", "1")
-        left = os.listdir("root")
-    print(lines[0])
+def finish():
+    code, lines = clean("--free", "1P")
+    assert code == 1 and os.listdir("root") == [], lines
 
-    # The strays' 256 folders never hold much over 2 MiB, however often they're emptied.
-    assert total_bytes(lines) < 7 * MIB, lines
-    if left:
-        assert code == 3 and lines[0].startswith('unfinished "job"'), lines
-        assert lines[0].endswith(f'it keeps refilling; the rest is in "{left[0]}"'), lines
-    else:
-        assert code == 0 and lines[0].startswith('removed "job"'), lines
-    finish()
 
-# A refilling tree with a folder that can't be read counts for nothing, so the next tree goes too.
-if AS_OWNER or os.geteuid() != 0:
+@contextlib.contextmanager
+def read_only_outside():
+    """Makes read-only folders outside the root, and gives their snapshot."""
+    os.makedirs("outside/inner")
+    write(OUTSIDE_FILE)
+    os.chmod("outside/inner", 0o500)
+    os.chmod("outside", 0o500)
+    yield snapshot("outside")
+    os.chmod("outside", 0o700)
+    os.chmod("outside/inner", 0o700)
+
+
+def check_swapped_symbolic_links(before):
+    for _ in range(12):
+        for number in range(40):
+            os.makedirs(f"root/job/{number}/inner")
+            write(f"root/job/{number}/inner/file")
+            os.chmod(f"root/job/{number}", [0o755, 0o555, 0o000][number % 3])
+            os.symlink(os.path.abspath("outside"), f"root/job/link {number}")
+        with strays(2, swap_each_name):
+            clean("--free", "1P")
+        finish()
+        assert snapshot("outside") == before
+
+
+def check_swapped_hard_link(before):
+    for _ in range(15):
+        for number in range(50):
+            os.makedirs(f"root/job/{number}/inner")
+            os.chmod(f"root/job/{number}", 0o000)
+        with strays(1, swap_in_hard_link, as_owner=True):
+            clean("--free", "1P")
+        finish()
+        assert snapshot("outside") == before
+
+
+def check_refilling_tree():
+    """The cleaner may get in between two writes, but mustn't say so unless the tree is gone."""
+    for _ in range(2):
+        os.makedirs("root/job")
+        write("root/job/output", 4 * MIB)
+        with strays(6, refill):
+            time.sleep(0.2)
+            code, lines = clean("--free", "1")
+            left = os.listdir("root")
+        print(lines[0])
+
+        # The strays' 256 folders never hold much over 2 MiB, however often they're emptied.
+        assert total_bytes(lines) < 7 * MIB, lines
+        if left:
+            assert code == 3 and lines[0].startswith('unfinished "job"'), lines
+            assert lines[0].endswith(f'it keeps refilling; the rest is in "{left[0]}"'), lines
+        else:
+            assert code == 0 and lines[0].startswith('removed "job"'), lines
+        finish()
+
+
+def check_refilling_tree_with_unreadable_folder():
+    """Such a tree counts for nothing, so the next tree goes too."""
     for path in ["root/job/shut", "root/next"]:
         os.makedirs(path)
         write(f"{path}/output", MIB)
@@ -149,3 +125,11 @@ if AS_OWNER or os.geteuid() != 0:
         assert ": 0 B freed, but it keeps refilling" in lines[0], lines
         assert code == 3 and lines[1].startswith('removed "next"'), lines
     finish()
+
+
+with read_only_outside() as outside:
+    check_swapped_symbolic_links(outside)
+    check_swapped_hard_link(outside)
+check_refilling_tree()
+if AS_OWNER or os.geteuid() != 0:
+    check_refilling_tree_with_unreadable_folder()
