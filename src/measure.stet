@@ -18,6 +18,7 @@ pub fn tree(
 ) -> Tree {
   claim if succeeds { result.top == top.identity() }
   claim if succeeds and top.created is some(created) { created <= result.last_used }
+  claim if succeeds { ages.date_of_top(top) <= result.last_used }
 
   var budget = Allowance.new(Clock.now(), new_folders, new_names)
   var found = Tree { name, top: top.identity(), last_used: ages.date_of_top(top), usage: Usage {} }
@@ -27,6 +28,8 @@ pub fn tree(
   var waiting: List<Names> = [count_entries(edit found, top, edit budget)]
   var trail = Trail.new(top)
   while not waiting.is_empty() {
+    invariant ages.date_of_top(top) <= found.last_used
+
     subfolder = waiting[waiting.size - 1].pop() else {
       _ = waiting.pop()
       if not waiting.is_empty() { trail.leave() }

@@ -100,6 +100,9 @@ fn inspect(root: Folder, name: [u8], policy: Policy) -> Tree {
 }
 
 fn look_inside(name: [u8], top: Folder, policy: Policy) -> Tree {
+  claim if succeeds { result.top == top.identity() }
+  claim if succeeds and top.created is some(created) { created <= result.last_used }
+
   // The lock is released at once, so that measuring doesn't hold up a job.
   if is_locked(top, policy.lock_name) { fail Skip.locked }
 
